@@ -1,0 +1,41 @@
+fn read(text: Str) -> Chance { Chance.parse(text) else panic("the test's chance is valid") }
+
+test "a chance is a decimal or a percentage" {
+  expect read("0.004").exact_text() == "0.004"
+  expect read("0.4%").exact_text() == "0.004"
+  expect read("12.50%").exact_text() == "0.125"
+  expect read(each("0", "0.000", "0%")).exact_text() == "0"
+  expect read(each("1", "1.0", "100%")).exact_text() == "1"
+}
+
+test "anything else is refused" {
+  expect Chance.parse(
+    each("", "%", ".", ".5", "0.", "0.1.2", "-0.1", "+0.1", "0,1", "1e-3", "1%%", "0.1 ", "NaN")
+  ) is none
+}
+
+test "more than a certainty is refused" {
+  expect Chance.parse(each("2", "10", "101%", "1.0000000000000000000000001")) is none
+}
+
+test "no digit is lost, however many there are" {
+  text = "0.{"0".repeat(6000)}7"
+  expect read(text).exact_text() == text
+  expect read(text).complement().exact_text() == "0.{"9".repeat(6000)}3"
+}
+
+test "what's printed reads back the same" (units: u16, extra_places: u8) {
+  chance = Chance.of(Nat.from_u64(units), 5 + Int(extra_places)) else panic("it's below 1")
+  expect read(chance.exact_text()).exact_text() == chance.exact_text()
+  expect chance.complement().complement() == chance
+}
+
+test "rounding keeps four significant digits" {
+  expect read("0").rounded_text() == "0"
+  expect read("1").rounded_text() == "1.000e0"
+  expect read("0.5").rounded_text() == "5.000e-1"
+  expect read("0.000012344999").rounded_text() == "1.234e-5"
+  expect read("0.000012345").rounded_text() == "1.235e-5"
+  expect read("0.0099995").rounded_text() == "1.000e-2"
+  expect read("0.{"0".repeat(999)}2").rounded_text() == "2.000e-1000"
+}
