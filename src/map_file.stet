@@ -1,0 +1,128 @@
+// Reads the planner's map. README.md describes the format.
+import ./campus { Campus, Duct, Euros, Place, Trench, parse_euros }
+import ./chance { Chance }
+
+pub data MapFile { campus: Campus, trenches: List<Trench>, budget: Euros? }
+
+pub data Mistake { line_number: Int?, message: Text }
+
+pub fn Mistake.text(self) -> Text {
+  if @line_number is some(number) { "line {number}: {@message}" } else { @message }
+}
+
+// A line's words, without its comment.
+data Line { number: Int, words: List<Text> }
+
+fn Line.mistake(self, message: Str) -> Mistake { Mistake { line_number: @number, message } }
+
+pub fn parse(text: Str) -> MapFile {
+  lines = split_lines(text)
+
+  // Places come first, so that a line may name one that's declared further down.
+  var reader = Reader {}
+  for line in lines {
+    if line.words[0] is "keep" | "place" { reader.add_places(line) }
+  }
+
+  for line in lines {
+    match line.words[0] {
+      "keep" | "place" => {}
+      "duct" => reader.add_duct(line)
+      "trench" => reader.add_trench(line)
+      "budget" => reader.set_budget(line)
+      else => fail line.mistake("'{line.words[0]}' isn't keep, place, duct, trench or budget")
+    }
+  }
+
+  campus = Campus { places: reader.places, ducts: reader.ducts }
+  if campus.kept_count() < 2 {
+    fail Mistake { line_number: none, message: "the map has to keep at least two places" }
+  }
+
+  MapFile { campus, trenches: reader.trenches, budget: reader.budget }
+}
+
+// Returns the lines that have words.
+fn split_lines(text: Str) -> List<Line> {
+  var lines = List<Line>()
+  for index, content in text.lines() {
+    line = Line { number: index + 1, words: content.cut('#').0.words().map(word => copy word) }
+
+    // Names are printed as they are, and a stray carriage return could hide a line in a comment.
+    if content.char_list().any(c => c != '\t' and c.is_unsafe_to_print()) {
+      fail line.mistake("the line has a control character")
+    }
+
+    if not line.words.is_empty() { lines.push(line) }
+  }
+
+  lines
+}
+
+type Reader {
+  places: List<Place> = [],
+  place_by_name: Map<Text, Size> = Map(),
+  ducts: List<Duct> = [],
+  trenches: List<Trench> = [],
+  duct_names: Set<Text> = Set(),  // These include the trenches' names.
+  budget: Euros? = none,
+}
+
+fn Reader.add_places(edit self, line: Line) {
+  if line.words.size < 2 { fail line.mistake("expected: {line.words[0]} NAME...") }
+  for name in line.words[1..] {
+    if @place_by_name.has(name) { fail line.mistake("the place '{name}' is declared twice") }
+    @place_by_name[name] = @places.size
+    @places.push(Place { name, is_kept: line.words[0] == "keep" })
+  }
+}
+
+fn Reader.add_duct(edit self, line: Line) {
+  if line.words.size != 5 { fail line.mistake("expected: duct NAME FROM TO CHANCE") }
+  duct = @read_duct(line)
+  @ducts.push(duct)
+}
+
+fn Reader.add_trench(edit self, line: Line) {
+  if line.words.size != 6 {
+    fail line.mistake("expected: trench NAME FROM TO CHANCE COST")
+  }
+
+  duct = @read_duct(line)
+  @trenches.push(Trench { duct, cost: read_euros(line, line.words[5]) })
+}
+
+fn Reader.set_budget(edit self, line: Line) {
+  [_, amount] = line.words else fail line.mistake("expected: budget EUROS")
+  if @budget is not none { fail line.mistake("the budget is given twice") }
+  @budget = read_euros(line, amount)
+}
+
+// Reads the words that a duct and a trench have in common, and reserves the name.
+fn Reader.read_duct(edit self, line: Line) -> Duct {
+  [_, name, from_name, to_name, chance, ..] = line.words else panic("the caller counts the words")
+  if @duct_names.has(name) {
+    fail line.mistake("another duct or trench is named '{name}'")
+  }
+
+  @duct_names.add(name)
+
+  from = @find_place(line, from_name)
+  to = @find_place(line, to_name)
+  if from == to {
+    fail line.mistake("'{name}' starts and ends at the same place")
+  }
+
+  cut_chance = Chance.parse(chance)
+    else fail line.mistake("'{chance}' isn't a chance from 0 to 1, such as 0.004 or 0.4%")
+  Duct { name, from, to, cut_chance }
+}
+
+fn Reader.find_place(self, line: Line, name: Str) -> Size {
+  @place_by_name.get(name) else fail line.mistake("no keep or place line declares '{name}'")
+}
+
+fn read_euros(line: Line, text: Str) -> Euros {
+  parse_euros(text)
+    else fail line.mistake("'{text}' isn't an amount in euros, such as 48000 or 48000.50")
+}

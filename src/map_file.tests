@@ -1,0 +1,69 @@
+const sample = """
+  # Two halls and a vault.
+  duct d1 hall-a vault 0.4%  # a place may be declared later
+
+  keep hall-a	Cúirt
+  place vault
+  duct d2 vault Cúirt 0.01
+  trench t1 Cúirt hall-a 0.5 48000.50
+  budget 50000
+  """
+
+test "every part of a map is read" {
+  map = parse(each(copy sample, "\u{feff}{sample.replace("\n", "\r\n")}\r\n"))
+  expect map.campus.places.map(place => "{place.name} {place.is_kept}")
+    == ["hall-a true", "Cúirt true", "vault false"]
+  expect map.campus.ducts.map(duct => describe(duct)) == ["d1 0 2 0.004", "d2 2 1 0.01"]
+  expect map.trenches.map(trench => "{describe(trench.duct)} {trench.cost}")
+    == ["t1 1 0 0.5 48000.50"]
+  expect map.budget == Euros.units(5_000_000)
+}
+
+fn describe(duct: Duct) -> Text {
+  "{duct.name} {duct.from} {duct.to} {duct.cut_chance.exact_text()}"
+}
+
+// Adds a ninth line to the sample, and returns why that line is refused.
+fn refusal(line: Str) -> Text {
+  _ = parse("{sample}\n{line}") catch mistake {
+    expect mistake.line_number == 9
+    return mistake.message
+  }
+
+  "accepted"
+}
+
+test "a mistake is refused with its line number" {
+  expect refusal("duct d3 vault Cúirt 0.01") == "accepted"
+  expect refusal("dcut d3 vault Cúirt 0.01") == "'dcut' isn't keep, place, duct, trench or budget"
+  expect refusal("keep") == "expected: keep NAME..."
+  expect refusal("keep vault") == "the place 'vault' is declared twice"
+  expect refusal("duct d3 vault Cúirt") == "expected: duct NAME FROM TO CHANCE"
+  expect refusal("duct d3 vault Cúirt 1 %") == "expected: duct NAME FROM TO CHANCE"
+  expect refusal("duct d3 vault Cuirt 0.01") == "no keep or place line declares 'Cuirt'"
+  expect refusal("duct d3 vault vault 0.01") == "'d3' starts and ends at the same place"
+  expect refusal("duct d1 vault Cúirt 0.01") == "another duct or trench is named 'd1'"
+  expect refusal("duct t1 vault Cúirt 0.01") == "another duct or trench is named 't1'"
+  expect refusal("duct d3 vault Cúirt 4") == "'4' isn't a chance from 0 to 1, such as 0.004 or 0.4%"
+  expect refusal("trench t2 vault Cúirt 0 48 000") == "expected: trench NAME FROM TO CHANCE COST"
+  expect refusal("trench t2 vault Cúirt 0 -1")
+    == "'-1' isn't an amount in euros, such as 48000 or 48000.50"
+  expect refusal("budget") == "expected: budget EUROS"
+  expect refusal("budget 1") == "the budget is given twice"
+  expect refusal(each("place a\u{1b}[2J", "# old\rduct d3 vault Cúirt 0.01"))
+    == "the line has a control character"
+}
+
+test "a map with nothing to connect is refused" {
+  expect parse(each("", "keep a\nplace b")) fails Mistake { line_number: none, .. }
+}
+
+test "a damaged map is refused, or its ducts join places that exist" (at: u16, new_byte: u8?) {
+  var bytes = copy sample.bytes
+  index = Int(at) % bytes.size
+  if new_byte is some(byte) { bytes[index] = byte } else { bytes.truncate(index) }
+  map = parse(bytes.utf8_lossy()) catch _ { return }
+  for duct in map.campus.ducts + map.trenches.map(trench => trench.duct) {
+    expect duct.from != duct.to and max(duct.from, duct.to) < map.campus.places.size
+  }
+}
