@@ -1,0 +1,61 @@
+// Test campuses, and a slow model that tries every combination of cuts. It's written from the spec,
+// and shares no logic with the sweep.
+import big { Nat }
+import random
+import ./campus { Campus, Duct, Place }
+import ./chance { Chance }
+
+// `cuts` has a bit for each duct, which is set if it's cut.
+pub fn is_cut(cuts: Int, duct: Int) -> Bool { (cuts >> duct) & 1 == 1 }
+
+// Floods the intact ducts from one kept place, and looks whether that reached the others.
+pub fn stays_connected(campus: Campus, cuts: Int) -> Bool {
+  var is_reached = List.filled(campus.places.size, false)
+  is_reached[campus.places.find_where(place => place.is_kept) else panic("one is kept")] = true
+  for _ in campus.places {
+    for index, duct in campus.ducts {
+      if not is_cut(cuts, index) and (is_reached[duct.from] or is_reached[duct.to]) {
+        is_reached[duct.from] = true
+        is_reached[duct.to] = true
+      }
+    }
+  }
+
+  every i in 0..campus.places.size { is_reached[i] or not campus.places[i].is_kept }
+}
+
+pub fn tenths(count: Int) -> Chance {
+  Chance.of(Nat.from_u64(u64(count)), 1) else panic("there are at most ten tenths")
+}
+
+// A campus whose ducts are each cut half of the time.
+pub fn campus_of(is_kept: [Bool], ends: [(Size, Size)]) -> Campus {
+  places = List.filled_by(is_kept.size, i => Place { name: "p{i}", is_kept: is_kept[i] })
+  ducts = List.filled_by(ends.size, i => {
+    Duct { name: "d{i}", from: ends[i].0, to: ends[i].1, cut_chance: tenths(5) }
+  })
+
+  Campus { places, ducts }
+}
+
+// Up to 7 places and 10 ducts. It may have parallel ducts, islands, and chances of 0 and 1.
+pub fn random_campus(edit rng: random.Rng) -> Campus {
+  var is_kept: List<Bool> = [true, true]
+  for _ in 0..rng.below(6) { is_kept.push(rng.below(3) == 0) }
+  rng.shuffle(edit is_kept)
+
+  var campus = campus_of(is_kept, [])
+  for i in 0..rng.below(11) {
+    campus.ducts.push(random_duct(edit rng, "d{i}", is_kept.size))
+  }
+
+  campus
+}
+
+pub fn random_duct(edit rng: random.Rng, name: Str, place_count: Size) -> Duct {
+  from = rng.below(place_count)
+  to = (from + 1 + rng.below(place_count - 1)) % place_count
+  Duct { name, from, to, cut_chance: tenths(rng.below(11)) }
+}
+
+pub fn file_order(campus: Campus) -> List<Size> { List.filled_by(campus.ducts.size, i => Size(i)) }
