@@ -59,3 +59,14 @@ pub fn random_duct(edit rng: random.Rng, name: Str, place_count: Size) -> Duct {
 }
 
 pub fn file_order(campus: Campus) -> List<Size> { List.filled_by(campus.ducts.size, i => Size(i)) }
+
+// A grid in which every place is kept. Place `row * columns + column` is joined to those beside it.
+pub fn grid(rows: Size, columns: Size) -> Campus {
+  var ends = List<(Size, Size)>()
+  for place in 0..rows * columns {
+    if (place + 1) % columns != 0 { ends.push((place, place + 1)) }
+    if place >= columns { ends.push((place - columns, place)) }
+  }
+
+  campus_of(List.filled(rows * columns, true), ends)
+}
