@@ -2,8 +2,10 @@
 import cli
 import io
 import system
+import ./counts
 import ./map_file { MapFile, Mistake }
 import ./report
+import ./sweep
 
 // Counts the combinations of duct cuts that separate a campus, and ranks proposed trenches.
 data Options {
@@ -18,7 +20,11 @@ fn read_map(source: cli.FileOrDash) -> MapFile {
   map_file.parse(text)
 }
 
-fn print_report(map: MapFile, print: fn([u8]) fails io.Error) { print(report.summary(map.campus)) }
+fn print_report(map: MapFile, print: fn([u8]) fails io.Error) {
+  print(report.summary(map.campus))
+  diagram = sweep.diagram_of(map.campus)
+  print(report.count_table(counts.by_cuts(diagram)))
+}
 
 fn report_error(exit_code: u8, message: Str) -> u8 {
   io.report(exit_code, "fibercuts: {system.unquoted_line(message)}")

@@ -18,6 +18,12 @@ test "the whole report, from a file or from standard input" with scenarios {
     Map: 3 places and 2 ducts
     Must stay connected: hall gate
 
+    Combinations by number of cuts
+      Cuts  Connected  Separated  Ways to choose
+         0          1          0               1
+         1          0          2               2
+         2          0          1               1
+
     """
   with_tool(() => {
     expect run_command("chain") == CommandResult { stdout }

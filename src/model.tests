@@ -8,6 +8,10 @@ import ./chance { Chance }
 // `cuts` has a bit for each duct, which is set if it's cut.
 pub fn is_cut(cuts: Int, duct: Int) -> Bool { (cuts >> duct) & 1 == 1 }
 
+pub fn cut_ducts(campus: Campus, cuts: Int) -> List<Size> {
+  file_order(campus).filter(duct => is_cut(cuts, duct))
+}
+
 // Floods the intact ducts from one kept place, and looks whether that reached the others.
 pub fn stays_connected(campus: Campus, cuts: Int) -> Bool {
   var is_reached = List.filled(campus.places.size, false)

@@ -5,6 +5,7 @@
 // of them reach a kept place. Combinations of cuts that agree on that share one node.
 import ./campus { Campus }
 import ./diagram { Diagram, Node, Step, connected, separated, settled_nodes }
+import ./ordering
 
 // What's known of one boundary point. `group` is the position of the first point that it's joined
 // to, or its own, so the same situation is always spelled the same way.
@@ -20,8 +21,10 @@ data Move {
   has_met_every_kept: Bool,
 }
 
+pub fn diagram_of(campus: Campus) -> Diagram { build(campus, ordering.choose(campus).ducts) }
+
 // `order` lists each duct's position once. It affects the diagram's size, but not its answers.
-pub fn build(campus: Campus, order: [Size]) -> Diagram {
+fn build(campus: Campus, order: [Size]) -> Diagram {
   var boundary = Boundary(campus), steps = List<Step>()
 
   // The sweep would never meet a kept place that has no ducts.
