@@ -4,6 +4,7 @@ import io
 import system
 import ./counts
 import ./map_file { MapFile, Mistake }
+import ./reliability
 import ./report
 import ./sweep
 
@@ -23,6 +24,7 @@ fn read_map(source: cli.FileOrDash) -> MapFile {
 fn print_report(map: MapFile, print: fn([u8]) fails io.Error) {
   print(report.summary(map.campus))
   diagram = sweep.diagram_of(map.campus)
+  print(report.connection(reliability.connection_chance(diagram, map.campus.ducts)))
   print(report.count_table(counts.by_cuts(diagram)))
 }
 

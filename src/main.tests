@@ -18,6 +18,11 @@ test "the whole report, from a file or from standard input" with scenarios {
     Map: 3 places and 2 ducts
     Must stay connected: hall gate
 
+    Chance
+      Connected, exactly:  0.72
+      Separated, exactly:  0.28
+      Separated, rounded:  2.800e-1
+
     Combinations by number of cuts
       Cuts  Connected  Separated  Ways to choose
          0          1          0               1

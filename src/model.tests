@@ -74,3 +74,21 @@ pub fn grid(rows: Size, columns: Size) -> Campus {
 
   campus_of(List.filled(rows * columns, true), ends)
 }
+
+// Adds up the chances of the connected combinations, in units of 10^-ducts. Every duct's chance has
+// to be in tenths.
+pub fn connected_units(campus: Campus) -> Int {
+  var total = 0
+  for cuts in 0..1 << campus.ducts.size {
+    if not stays_connected(campus, cuts) { continue }
+    var product = 1
+    for index, duct in campus.ducts {
+      cut = Int(duct.cut_chance.units.to_u64() else panic("it's at most ten"))
+      product *= if is_cut(cuts, index) { cut } else { 10 - cut }
+    }
+
+    total += product
+  }
+
+  total
+}

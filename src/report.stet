@@ -2,6 +2,7 @@
 import big { Nat }
 import unicode
 import ./campus { Campus }
+import ./chance { Chance }
 import ./counts
 
 pub fn summary(campus: Campus) -> Text {
@@ -11,6 +12,18 @@ pub fn summary(campus: Campus) -> Text {
     Must stay connected: {kept.join(" ")}
 
     """
+}
+
+pub fn connection(chance: Chance) -> Text {
+  separation = chance.complement()
+  section(
+    "Chance",
+    """
+      Connected, exactly:  {chance.exact_text()}
+      Separated, exactly:  {separation.exact_text()}
+      Separated, rounded:  {separation.rounded_text()}
+      """,
+  )
 }
 
 pub fn count_table(rows: [counts.Row]) -> Text {
