@@ -6,14 +6,16 @@ import ./counts
 import ./map_file { MapFile, Mistake }
 import ./reliability
 import ./report
+import ./smallest_cuts
 import ./sweep
 
 // Counts the combinations of duct cuts that separate a campus, and ranks proposed trenches.
 data Options {
   map: cli.FileOrDash,  // the map, or - for standard input
+  max_cuts: Size?,      // list at most N of the smallest cuts, and not all of them
 }
 
-Options is cli.Cli { map as "MAP" }
+Options is cli.Cli { map as "MAP", max_cuts as "--max-cuts N" }
 
 fn read_map(source: cli.FileOrDash) -> MapFile {
   bytes = io.reader_or_stdin(source.path()).read_all()
@@ -21,11 +23,17 @@ fn read_map(source: cli.FileOrDash) -> MapFile {
   map_file.parse(text)
 }
 
-fn print_report(map: MapFile, print: fn([u8]) fails io.Error) {
+fn print_report(map: MapFile, options: Options, print: fn([u8]) fails io.Error) {
   print(report.summary(map.campus))
   diagram = sweep.diagram_of(map.campus)
   print(report.connection(reliability.connection_chance(diagram, map.campus.ducts)))
-  print(report.count_table(counts.by_cuts(diagram)))
+  rows = counts.by_cuts(diagram)
+  print(report.count_table(rows))
+
+  // The cuts come last, since there may be very many.
+  cuts = smallest_cuts.find(diagram)
+  total = rows[cuts.size].separated
+  report.print_cuts(map.campus, cuts, total, options.max_cuts, print)
 }
 
 fn report_error(exit_code: u8, message: Str) -> u8 {
@@ -41,7 +49,7 @@ fn main() -> u8 {
     }
   }
 
-  io.with_stdout(print => print_report(map, print)) catch e {
+  io.with_stdout(print => print_report(map, options, print)) catch e {
     return report_error(3, "the output is incomplete: {e}")
   }
 

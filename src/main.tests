@@ -29,10 +29,34 @@ test "the whole report, from a file or from standard input" with scenarios {
          1          0          2               2
          2          0          1               1
 
+    Smallest separating cuts: 2 of 1 duct each
+      west
+      east
+
     """
   with_tool(() => {
     expect run_command("chain") == CommandResult { stdout }
     expect run_command("-", input: chain) == CommandResult { stdout }
+  })
+}
+
+test "--max-cuts says how many cuts it left out" with scenarios {
+  with_tool(() => {
+    expect run_command("chain --max-cuts 0").stdout
+      .ends_with("each\n  (2 not listed, because of --max-cuts)\n")
+    expect run_command("chain --max-cuts 1").stdout
+      .ends_with("each\n  west\n  (1 not listed, because of --max-cuts)\n")
+    expect run_command("chain --max-cuts 2") == run_command("chain")
+    expect run_command("chain --max-cuts -1").exit_code == 2
+  })
+}
+
+test "places that are already apart need no cut" with scenarios {
+  with_tool(() => {
+    result = run_command("-", input: each("keep a b", "{chain}keep island"))
+    expect result.exit_code == 0
+    expect result.stdout.contains("Connected, exactly:  0\n")
+    expect result.stdout.ends_with("the places are apart even with every duct intact.\n")
   })
 }
 
