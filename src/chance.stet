@@ -35,6 +35,19 @@ pub fn Chance.complement(self) -> Chance {
   Chance { units, places: @places }
 }
 
+// This chance's units at `extra` more places.
+fn Chance.padded(self, extra: Size) -> Nat { @units.mul(whole(extra)) }
+
+pub fn Chance.is_above(self, other: Chance) -> Bool {
+  @padded(other.places).compare(other.padded(@places)) > 0
+}
+
+// Returns none if `other` is the greater.
+pub fn Chance.minus(self, other: Chance) -> Chance? {
+  places = max(@places, other.places)
+  Chance.of(try @padded(places - @places).checked_sub(other.padded(places - other.places)), places)
+}
+
 // Every digit, as in "0.000012345".
 pub fn Chance.exact_text(self) -> Text {
   digits = @units.decimal().pad_start(@places + 1, '0')

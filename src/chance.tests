@@ -39,3 +39,11 @@ test "rounding keeps four significant digits" {
   expect read("0.0099995").rounded_text() == "1.000e-2"
   expect read("0.{"0".repeat(999)}2").rounded_text() == "2.000e-1000"
 }
+
+test "chances are compared and subtracted by value, whatever their places" {
+  expect read("0.5").is_above(read("0.4999")) and not read("0.4999").is_above(read("0.5"))
+  expect not read("0.5").is_above(read("50%")) and not read("50%").is_above(read("0.5"))
+  expect read("0.5").minus(read("0.125"))?.exact_text() == "0.375"
+  expect read("0.125").minus(read("0.1"))?.exact_text() == "0.025"
+  expect read("0.125").minus(read("0.5")) is none
+}
