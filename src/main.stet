@@ -2,20 +2,28 @@
 import cli
 import io
 import system
+import ./campus { Euros, parse_euros }
 import ./counts
 import ./map_file { MapFile, Mistake }
 import ./reliability
 import ./report
 import ./smallest_cuts
 import ./sweep
+import ./trenches
 
 // Counts the combinations of duct cuts that separate a campus, and ranks proposed trenches.
 data Options {
   map: cli.FileOrDash,  // the map, or - for standard input
+  budget: Budget?,      // the most that a trench may cost, in place of the map's budget
   max_cuts: Size?,      // list at most N of the smallest cuts, and not all of them
 }
 
-Options is cli.Cli { map as "MAP", max_cuts as "--max-cuts N" }
+Options is cli.Cli {
+  map as "MAP", budget as "--budget EUROS", max_cuts as "--max-cuts N"
+}
+
+type Budget = Text
+  where parse_euros(it) is not none, "has to be an amount such as 48000 or 48000.50"
 
 fn read_map(source: cli.FileOrDash) -> MapFile {
   bytes = io.reader_or_stdin(source.path()).read_all()
@@ -26,9 +34,17 @@ fn read_map(source: cli.FileOrDash) -> MapFile {
 fn print_report(map: MapFile, options: Options, print: fn([u8]) fails io.Error) {
   print(report.summary(map.campus))
   diagram = sweep.diagram_of(map.campus)
-  print(report.connection(reliability.connection_chance(diagram, map.campus.ducts)))
+  today = reliability.connection_chance(diagram, map.campus.ducts)
+  print(report.connection(today))
   rows = counts.by_cuts(diagram)
   print(report.count_table(rows))
+
+  if not map.trenches.is_empty() {
+    budget = if options.budget is some(text) { parse_euros(text) } else { map.budget }
+    advice = trenches.advise(map.campus, today, map.trenches, budget)
+    print(report.trench_table(advice.ranking, today, budget))
+    print(report.recommendation(advice, today, budget))
+  }
 
   // The cuts come last, since there may be very many.
   cuts = smallest_cuts.find(diagram)

@@ -60,6 +60,52 @@ test "places that are already apart need no cut" with scenarios {
   })
 }
 
+const proposals = """
+  trench spur vault shed 0 500
+  trench second-west hall vault 10% 20000
+  trench second-west-cheap hall vault 0.1 15000.50
+  trench direct hall gate 0.5% 90000
+  place shed
+
+  """
+
+test "the trenches are ranked, and the best affordable one is recommended" with scenarios {
+  with_tool(() => {
+    expect run_command("-", input: "{chain}{proposals}budget 20000").stdout.contains("""
+
+      Trenches by exact improvement (shown rounded)
+        Rank  Trench                   Cost  Affordable  Improvement  Separated with it
+           1  direct             €90,000.00  no          2.786e-1     1.400e-3
+           2  second-west-cheap  €15,000.50  yes         7.200e-2     2.080e-1
+           2  second-west        €20,000.00  yes         7.200e-2     2.080e-1
+           4  spur                  €500.00  yes         0            2.800e-1
+
+      Recommended within €20,000.00: second-west-cheap, for €15,000.50
+        Improvement, exactly:        0.072
+        Connected with it, exactly:  0.792
+
+      """)
+  })
+}
+
+fn verdict(arguments: Str, last_line: Str) -> Text {
+  stdout = run_command(arguments, input: "{chain}{proposals}{last_line}").stdout
+  stdout.lines().filter(line => line.starts_with("Recommended")).join("\n")
+}
+
+test "--budget replaces the map's, and the report says why nothing is recommended" with scenarios {
+  with_tool(() => {
+    expect verdict("- --budget 90000", each("", "budget 1"))
+      == "Recommended within €90,000.00: direct, for €90,000.00"
+    expect verdict("- --budget 500", "budget 90000")
+      == "Recommended within €500.00: none, since no affordable trench helps"
+    expect verdict("-", "budget 0")
+      == "Recommended within €0.00: none, since no trench is affordable"
+    expect verdict("-", "") == "Recommended: none, since no budget was given"
+    expect run_command("chain --budget {each("-1", "48.000", "lots")}").exit_code == 2
+  })
+}
+
 fn refused(exit_code: u8, message: Str) -> CommandResult {
   CommandResult { exit_code, stderr: "fibercuts: {message}\n" }
 }

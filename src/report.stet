@@ -1,10 +1,11 @@
 // The sections of the report.
 import big { Nat }
 import unicode
-import ./campus { Campus }
+import ./campus { Campus, Euros }
 import ./chance { Chance }
 import ./counts
 import ./smallest_cuts { SmallestCuts }
+import ./trenches { Advice, Appraisal, is_affordable }
 
 pub fn summary(campus: Campus) -> Text {
   kept = campus.places.filter(place => place.is_kept).map(place => place.name)
@@ -36,6 +37,65 @@ pub fn count_table(rows: [counts.Row]) -> Text {
   section("Combinations by number of cuts", unicode.format_table(cells, List.filled(4, :right)))
 }
 
+// Trenches share a rank only if their improvements are exactly equal.
+pub fn trench_table(ranking: [Appraisal], today: Chance, budget: Euros?) -> Text {
+  var cells: List<List<Text>> = [
+    ["Rank", "Trench", "Cost", "Affordable", "Improvement", "Separated with it"],
+  ]
+
+  var rank = 1
+  for index, appraisal in ranking {
+    if index > 0 and ranking[index - 1].connection.is_above(appraisal.connection) {
+      rank = index + 1
+    }
+
+    cells.push([
+      "{rank}",
+      appraisal.trench.duct.name,
+      money(appraisal.trench.cost),
+      if budget is none {
+        "-"
+      } else if is_affordable(appraisal.trench, budget) {
+        "yes"
+      } else {
+        "no"
+      },
+      appraisal.improvement(today).rounded_text(),
+      appraisal.connection.complement().rounded_text(),
+    ])
+  }
+
+  section("Trenches by exact improvement (shown rounded)", unicode.format_table(cells, [
+    :right,
+    :left,
+    :right,
+  ]))
+}
+
+pub fn recommendation(advice: Advice, today: Chance, budget: Euros?) -> Text {
+  limit = budget else return section("Recommended: none, since no budget was given", "")
+  title = "Recommended within {money(limit)}"
+  position = advice.recommended else {
+    is_any_affordable = advice.ranking.any(appraisal => is_affordable(appraisal.trench, budget))
+    reason = if is_any_affordable {
+      "no affordable trench helps"
+    } else {
+      "no trench is affordable"
+    }
+
+    return section("{title}: none, since {reason}", "")
+  }
+
+  best = advice.ranking[position]
+  section(
+    "{title}: {best.trench.duct.name}, for {money(best.trench.cost)}",
+    """
+      Improvement, exactly:        {best.improvement(today).exact_text()}
+      Connected with it, exactly:  {best.connection.exact_text()}
+      """,
+  )
+}
+
 // Prints at most `limit` cuts, if there's a limit. `total` is how many there are.
 pub fn print_cuts<E>(
   campus: Campus,
@@ -63,6 +123,8 @@ pub fn print_cuts<E>(
     listed += 1
   }
 }
+
+fn money(amount: Euros) -> Text { "€{amount.text().with_commas()}" }
 
 fn grouped(count: Nat) -> Text { count.decimal().with_commas() }
 
