@@ -5,11 +5,15 @@ import system
 import ./campus { Euros, parse_euros }
 import ./counts
 import ./map_file { MapFile, Mistake }
+import ./ordering
 import ./reliability
 import ./report
 import ./smallest_cuts
 import ./sweep
 import ./trenches
+
+// From about this many boundary points, a run can take a minute and gigabytes of memory.
+const costly_width = 11
 
 // Counts the combinations of duct cuts that separate a campus, and ranks proposed trenches.
 data Options {
@@ -33,7 +37,14 @@ fn read_map(source: cli.FileOrDash) -> MapFile {
 
 fn print_report(map: MapFile, options: Options, print: fn([u8]) fails io.Error) {
   print(report.summary(map.campus))
-  diagram = sweep.diagram_of(map.campus)
+  order = ordering.choose(map.campus)
+  if order.width >= costly_width {
+    Log.line(
+      "fibercuts: the sweep has to track {order.width} boundary points at once, which may take a lot of time and memory"
+    )
+  }
+
+  diagram = sweep.build(map.campus, order.ducts)
   today = reliability.connection_chance(diagram, map.campus.ducts)
   print(report.connection(today))
   rows = counts.by_cuts(diagram)

@@ -106,6 +106,21 @@ test "--budget replaces the map's, and the report says why nothing is recommende
   })
 }
 
+test "a densely meshed map gets a warning as well as its report" with scenarios {
+  // The island settles the answer at once, so the test stays quick.
+  var input = "keep island\n"
+  for a in 0..12 {
+    input.add("keep p{a}\n")
+    for b in 0..a { input.add("duct d{a}-{b} p{a} p{b} 1%\n") }
+  }
+
+  with_tool(() => {
+    result = run_command("-", input: input)
+    expect result.exit_code == 0 and result.stdout.contains("Smallest separating cuts")
+    expect result.stderr.starts_with("fibercuts: the sweep has to track 11 boundary points")
+  })
+}
+
 fn refused(exit_code: u8, message: Str) -> CommandResult {
   CommandResult { exit_code, stderr: "fibercuts: {message}\n" }
 }

@@ -24,7 +24,7 @@ data Move {
 pub fn diagram_of(campus: Campus) -> Diagram { build(campus, ordering.choose(campus).ducts) }
 
 // `order` lists each duct's position once. It affects the diagram's size, but not its answers.
-fn build(campus: Campus, order: [Size]) -> Diagram {
+pub fn build(campus: Campus, order: [Size]) -> Diagram {
   var boundary = Boundary(campus), steps = List<Step>()
 
   // The sweep would never meet a kept place that has no ducts.
