@@ -1,15 +1,28 @@
 // Chances as exact decimals, with as many digits as they need.
-import big { Nat }
+import big { Nat, power }
 import system
 
 // The number units / 10^places, which is from 0 to 1.
 pub type Chance { pub readonly units: Nat, pub readonly places: Size }
+  claim @units.value() <= power(10, @places)
+
+// Compares the two fractions by multiplying across.
+pub spec fn exceeds(a: Chance, b: Chance) -> Bool {
+  a.units.value() * power(10, b.places) > b.units.value() * power(10, a.places)
+}
+
+pub proof fn at_least_is_transitive(a: Chance, b: Chance, c: Chance) {
+  claim if not exceeds(b, a) and not exceeds(c, b) { not exceeds(c, a) }
+}
 
 // The units of a certainty, at this many decimal places.
 fn whole(places: Size) -> Nat { Nat.from_u64(10).pow(places) }
 
 // Returns none for more than 1.
 pub fn Chance.of(take units: Nat, places: Size) -> Chance? {
+  claim (result is not none) == (old units.value() <= power(10, places))
+  claim if result is some(chance) { chance.units == old units and chance.places == places }
+
   if units.compare(whole(places)) > 0 { return none }
   Chance { units, places }
 }
@@ -31,6 +44,8 @@ pub fn Chance.is_zero(self) -> Bool { @units.is_zero() }
 
 // The chance that it doesn't happen, at the same number of places.
 pub fn Chance.complement(self) -> Chance {
+  claim result.places == @places and result.units.value() + @units.value() == power(10, @places)
+
   units = whole(@places).checked_sub(@units) else panic("a chance is at most 1")
   Chance { units, places: @places }
 }
@@ -39,6 +54,8 @@ pub fn Chance.complement(self) -> Chance {
 fn Chance.padded(self, extra: Size) -> Nat { @units.mul(whole(extra)) }
 
 pub fn Chance.is_above(self, other: Chance) -> Bool {
+  claim result == exceeds(self, other)
+
   @padded(other.places).compare(other.padded(@places)) > 0
 }
 

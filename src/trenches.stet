@@ -1,7 +1,7 @@
 // Ranks the proposed trenches, and recommends one. Each is judged alone against today's campus.
 import parallel
 import ./campus { Campus, Duct, Euros, Trench }
-import ./chance { Chance }
+import ./chance { Chance, at_least_is_transitive, exceeds }
 import ./reliability
 import ./sweep
 
@@ -11,21 +11,41 @@ pub data Appraisal { trench: Trench, connection: Chance }
 // `ranking` has the greatest improvement first. `recommended` is a position in it.
 pub data Advice { ranking: List<Appraisal>, recommended: Size? }
 
+// The choice is affordable and helps, and no affordable trench helps more. Nothing is chosen only
+// if no affordable trench helps.
+spec fn is_sound(choice: Size?, all: [Appraisal], today: Chance, budget: Euros?) -> Bool {
+  position = choice else return is_none_better(today, all, budget)
+  best = all.get(position) else return false
+  budget is some(limit)
+    and best.trench.cost <= limit
+    and exceeds(best.connection, today)
+    and is_none_better(best.connection, all, budget)
+}
+
+// No affordable trench gives a higher chance than this.
+spec fn is_none_better(chance: Chance, all: [Appraisal], budget: Euros?) -> Bool {
+  every other in all {
+    if budget is some(limit) and other.trench.cost <= limit {
+      not exceeds(other.connection, chance)
+    }
+  }
+}
+
 // `today` is the campus's connection chance as it stands.
 pub fn advise(campus: Campus, today: Chance, trenches: [Trench], budget: Euros?) -> Advice {
-  var ranking = parallel.map(trenches, trench => {
-    Appraisal { trench, connection: chance_with(campus, trench.duct) }
-  })
+  claim is_permutation(result.ranking, trenches.map(trench => appraise(campus, trench)))
+  claim is_sound(result.recommended, result.ranking, today, budget)
 
+  var ranking = parallel.map(trenches, trench => appraise(campus, trench))
   rank(edit ranking)
   recommended = recommend(ranking, today, budget)
   Advice { ranking, recommended }
 }
 
 // A new duct can change which order is best, so the campus gets a sweep of its own.
-fn chance_with(campus: Campus, duct: Duct) -> Chance {
-  dug = Campus { places: campus.places, ducts: campus.ducts + [duct] }
-  reliability.connection_chance(sweep.diagram_of(dug), dug.ducts)
+fn appraise(campus: Campus, trench: Trench) -> Appraisal {
+  dug = Campus { places: campus.places, ducts: campus.ducts + [trench.duct] }
+  Appraisal { trench, connection: reliability.connection_chance(sweep.diagram_of(dug), dug.ducts) }
 }
 
 // Of two that improve the chance equally, the cheaper comes first, and then the earlier in the map.
@@ -41,9 +61,21 @@ pub fn is_affordable(trench: Trench, budget: Euros?) -> Bool {
   budget is some(limit) and trench.cost <= limit
 }
 
-fn recommend(ranking: [Appraisal], today: Chance, budget: Euros?) -> Size? {
-  best = try ranking.find_where(appraisal => is_affordable(appraisal.trench, budget))
-  if ranking[best].connection.is_above(today) { best } else { none }
+// Of the affordable trenches that help most, this picks the first.
+fn recommend(appraisals: [Appraisal], today: Chance, budget: Euros?) -> Size? {
+  claim is_sound(result, appraisals, today, budget)
+
+  var best: Size? = none, chance_to_beat = today
+  for position, appraisal in appraisals {
+    invariant is_sound(best, appraisals[..position], today, budget)
+    invariant chance_to_beat == if best is some(at) { appraisals[at].connection } else { today }
+
+    if is_affordable(appraisal.trench, budget) and appraisal.connection.is_above(chance_to_beat) {
+      (best, chance_to_beat) = (position, appraisal.connection)
+    }
+  }
+
+  best
 }
 
 pub fn Appraisal.improvement(self, today: Chance) -> Chance {
