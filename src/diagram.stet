@@ -12,10 +12,28 @@ pub data Node { intact: u32, cut: u32 }
 
 // `duct` is a position in the campus's list.
 pub data Step { duct: Size, nodes: List<Node> }
+  where nodes.size >= 2 and nodes[connected] == Node { intact: connected, cut: connected }
 
 pub data Diagram { start: u32, steps: List<Step> }
 
 // Returns the nodes that every step begins with.
 pub fn settled_nodes() -> List<Node> {
   [Node { intact: separated, cut: separated }, Node { intact: connected, cut: connected }]
+}
+
+// Where a node leads. The default only gives claims a value everywhere: code panics at a bad link.
+pub spec fn Step.link(self, node: Int, is_cut: Bool) -> Int {
+  links = @nodes.get(node) else return separated
+  if is_cut { links.cut } else { links.intact }
+}
+
+// How many combinations of exactly `cuts` cuts, among the ducts from step `at` on, lead from this
+// node to this outcome. It tries both fates of every duct.
+pub spec fn Diagram.combinations(self, at: Int, node: Int, cuts: Int, is_connected: Bool) -> Int {
+  decreases @steps.size - at
+  claim result >= 0
+
+  step = @steps.get(at) else return Int(cuts == 0 and (node == connected) == is_connected)
+  @combinations(at + 1, step.link(node, false), cuts, is_connected)
+    + @combinations(at + 1, step.link(node, true), cuts - 1, is_connected)
 }
