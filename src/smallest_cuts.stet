@@ -1,6 +1,8 @@
 // Lists the sets of fewest ducts whose loss separates the kept places. There may be far more of
 // them than would fit in memory, so they're found one at a time.
-import ./diagram { Diagram }
+part proofs/smallest_cuts
+
+import ./diagram { Diagram, connected }
 
 // `size` is 0 if the kept places are apart even with nothing cut. `needed` has, for each step's
 // nodes, the fewest further cuts that end in separation.
@@ -15,9 +17,17 @@ pub type SmallestCuts {
 data Prefix { step: Size, node: u32, ducts: List<Size> }
 
 pub fn find(diagram: Diagram) -> SmallestCuts {
+  claim diagram.combinations(0, diagram.start, result.size, false) > 0
+  claim every cuts in 0..result.size { diagram.combinations(0, diagram.start, cuts, false) == 0 }
+
   // Once the places are connected for good, it would take more cuts than there are ducts.
   var needed: List<List<u32>> = [[0, u32(diagram.steps.size + 1)]]
-  for step in reverse diagram.steps {
+  for at, step in reverse diagram.steps {
+    invariant needed.size > 0
+    invariant every node, fewest in needed[needed.size - 1] {
+      fewest == fewest_from(diagram, at, node)
+    }
+
     after = needed[needed.size - 1]
     needed.push(step.nodes.map(node => min(after[node.intact], after[node.cut] + 1)))
   }
@@ -25,6 +35,11 @@ pub fn find(diagram: Diagram) -> SmallestCuts {
   needed.reverse()
   size = needed[0][diagram.start]
   if size > diagram.steps.size { panic("cutting every duct separates two kept places") }
+  proof fewest_separates(diagram, 0, diagram.start)
+  prove every cuts in 0..size { diagram.combinations(0, diagram.start, cuts, false) == 0 } by {
+    fewer_never_separate(diagram, 0, diagram.start, cuts)
+  }
+
   SmallestCuts {
     size,
     diagram,
