@@ -11,10 +11,6 @@ pub spec fn exceeds(a: Chance, b: Chance) -> Bool {
   a.units.value() * power(10, b.places) > b.units.value() * power(10, a.places)
 }
 
-pub proof fn at_least_is_transitive(a: Chance, b: Chance, c: Chance) {
-  claim if not exceeds(b, a) and not exceeds(c, b) { not exceeds(c, a) }
-}
-
 // The units of a certainty, at this many decimal places.
 fn whole(places: Size) -> Nat { Nat.from_u64(10).pow(places) }
 

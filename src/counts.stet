@@ -5,7 +5,7 @@
 // in one step.
 part proofs/counts
 
-import big { Nat, division_is_unique, power }
+import big { Nat, power }
 import parallel
 import ./diagram { Diagram, connected }
 

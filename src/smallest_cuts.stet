@@ -23,7 +23,6 @@ pub fn find(diagram: Diagram) -> SmallestCuts {
   // Once the places are connected for good, it would take more cuts than there are ducts.
   var needed: List<List<u32>> = [[0, u32(diagram.steps.size + 1)]]
   for at, step in reverse diagram.steps {
-    invariant needed.size > 0
     invariant every node, fewest in needed[needed.size - 1] {
       fewest == fewest_from(diagram, at, node)
     }

@@ -1,7 +1,7 @@
 // Ranks the proposed trenches, and recommends one. Each is judged alone against today's campus.
 import parallel
 import ./campus { Campus, Duct, Euros, Trench }
-import ./chance { Chance, at_least_is_transitive, exceeds }
+import ./chance { Chance, exceeds }
 import ./reliability
 import ./sweep
 

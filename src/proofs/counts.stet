@@ -95,10 +95,4 @@ proof fn lowest_count_comes_off(diagram: Diagram, node: Int, cuts: Int) {
 
   outcomes_sum_to_ways(diagram, 0, node, cuts)
   bounds_of_choose(diagram.steps.size, cuts)
-  division_is_unique(
-    packed_from(diagram, 0, node, cuts),
-    base(diagram),
-    packed_from(diagram, 0, node, cuts + 1),
-    diagram.combinations(0, node, cuts, true),
-  )
 }
