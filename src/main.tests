@@ -29,7 +29,7 @@ test "the whole report, from a file or from standard input" with scenarios {
          1          0          2               2
          2          0          1               1
 
-    Smallest separating cuts: 2 of 1 duct each
+    Smallest separating cuts (1 duct each, 2 in all)
       west
       east
 
@@ -43,9 +43,9 @@ test "the whole report, from a file or from standard input" with scenarios {
 test "--max-cuts says how many cuts it left out" with scenarios {
   with_tool(() => {
     expect run_command("chain --max-cuts 0").stdout
-      .ends_with("each\n  (2 not listed, because of --max-cuts)\n")
+      .ends_with("in all)\n  (2 not listed, because of --max-cuts)\n")
     expect run_command("chain --max-cuts 1").stdout
-      .ends_with("each\n  west\n  (1 not listed, because of --max-cuts)\n")
+      .ends_with("in all)\n  west\n  (1 not listed, because of --max-cuts)\n")
     expect run_command("chain --max-cuts 2") == run_command("chain")
     expect run_command("chain --max-cuts -1").exit_code == 2
   })

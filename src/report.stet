@@ -110,7 +110,7 @@ pub fn print_cuts<E>(
     return
   }
 
-  print(section("{title}: {grouped(total)} of {cuts.size.with_noun("duct")} each", ""))
+  print(section("{title} ({cuts.size.with_noun("duct")} each, {grouped(total)} in all)", ""))
   var listed = 0
   for cut in take cuts {
     if limit == listed {
