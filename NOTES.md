@@ -13,3 +13,16 @@
 4. Every cut that's listed separates my places, no fewer ducts would, and none of that size is left out without saying so.
 5. The recommended trench is affordable, and no other affordable candidate improves the chance more.
 6. A mistake in my map is refused with its line number, and never read as some other map.
+
+## Other rules
+- A trench that costs exactly the budget is affordable. With no budget, the trenches are ranked but none is recommended.
+- Of trenches that help equally, the cheaper comes first, and then the earlier in the map. They share a rank only if their improvements are exactly equal.
+- The counts and the smallest cuts are of today's ducts, without any trench. They ignore the chances, so a duct whose chance is 0 or 1 counts like any other.
+- The smallest cuts come in the order that the sweep finds them, with each one's ducts in the map's order.
+- A map whose kept places are already apart isn't a mistake. Its chance is 0, and trenches may still join it up.
+- Two ducts may join the same places, but a duct can't start and end at one place. A trench joins places that the map declares.
+- No two ducts or trenches share a name. Names are compared exactly as they're spelled, including case and accents.
+- An amount with a comma, a sign or more than two decimals is refused, so "48.000" is never read as 48 euros. So is one above 92 quadrillion euros.
+- A line with a control character other than a tab is refused, even if it's in a comment.
+- Only one mistake in a map is reported at a time.
+- A rounded figure has four significant digits, with a half rounded up.
