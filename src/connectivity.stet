@@ -1,0 +1,52 @@
+// What it means for a campus to stay connected. The claims are stated in these terms, and none of
+// this is built into the program. A combination of cuts is a set of positions in `Campus.ducts`.
+import ./campus { Campus }
+
+pub spec fn is_kept(campus: Campus, place: Int) -> Bool {
+  campus.places.get(place) is some(found) and found.is_kept
+}
+
+// Some duct that isn't cut runs between these two places, in either direction.
+pub spec fn are_adjacent(campus: Campus, cuts: SpecSet<Int>, a: Int, b: Int) -> Bool {
+  any position, duct in campus.ducts {
+    not cuts.has(position)
+      and ((duct.from == a and duct.to == b) or (duct.from == b and duct.to == a))
+  }
+}
+
+// The places along a route, including both of its ends.
+pub spec data Route { places: List<Int> }
+
+pub spec fn is_route(campus: Campus, cuts: SpecSet<Int>, route: Route, from: Int, to: Int) -> Bool {
+  route.places.size > 0
+    and route.places[0] == from
+    and route.places[route.places.size - 1] == to
+    and every i in 1..route.places.size {
+      are_adjacent(campus, cuts, route.places[i - 1], route.places[i])
+    }
+}
+
+pub spec fn can_reach(campus: Campus, cuts: SpecSet<Int>, from: Int, to: Int) -> Bool {
+  opaque
+  any route: Route { is_route(campus, cuts, route, from, to) }
+}
+
+// Every kept place can reach every other.
+pub spec fn stays_connected(campus: Campus, cuts: SpecSet<Int>) -> Bool {
+  opaque
+  every a in 0..campus.places.size {
+    every b in 0..campus.places.size {
+      if is_kept(campus, a) and is_kept(campus, b) { can_reach(campus, cuts, a, b) }
+    }
+  }
+}
+
+// The list has each of the campus's ducts exactly once, and nothing else.
+pub spec fn is_each_duct_once(campus: Campus, order: [Int]) -> Bool {
+  order.size == campus.ducts.size
+    and (every duct in order { 0 <= duct < campus.ducts.size })
+    and (every duct in 0..campus.ducts.size { order.has(duct) })
+    and every j in 0..order.size {
+      every i in 0..j { order[i] != order[j] }
+    }
+}
