@@ -3,7 +3,11 @@
 // The boundary is the places that have both a duct that's been swept and one that hasn't. All that
 // the ducts ahead need to know of those behind is which boundary points are still joined, and which
 // of them reach a kept place. Combinations of cuts that agree on that share one node.
+part proofs/boundary
+
 import ./campus { Campus }
+import ./connectivity { is_kept }
+import ./proofs/groups { Ends, are_ends_of, ends_ahead, is_met }
 import ./diagram { Diagram, Node, Step, connected, separated, settled_nodes }
 import ./ordering
 
@@ -19,21 +23,24 @@ data Move {
   staying: List<Size>,
   leaving: List<Size>,
   has_met_every_kept: Bool,
+  places: ProofOnly<List<Size>>,  // The place at each position.
 }
 
 pub fn diagram_of(campus: Campus) -> Diagram { build(campus, ordering.choose(campus).ducts) }
 
 // `order` lists each duct's position once. It affects the diagram's size, but not its answers.
 pub fn build(campus: Campus, order: [Size]) -> Diagram {
-  var boundary = Boundary(campus), steps = List<Step>()
+  var boundary = Boundary(campus, order), steps = List<Step>()
 
   // The sweep would never meet a kept place that has no ducts.
   is_hopeless = boundary.has_kept_without_ducts(campus)
   var situations = Situations {}
   start = if is_hopeless { separated } else { situations.node_for([]) }
 
-  for duct in order {
-    move = boundary.cross(campus, duct)
+  for at, duct in order {
+    invariant boundary.stands_at(campus, ends_of(campus, order), at)
+
+    move = boundary.cross(campus, duct, proof_only(ends_of(campus, order)), proof_only(at))
     var nodes = settled_nodes(), next = Situations {}, scratch = Scratch {}
     for points, _ in situations.nodes {
       intact = move.follow(points, true, edit scratch, edit next)
@@ -112,17 +119,29 @@ fn are_kept_joined(points: [Point]) -> Bool {
 // Where the sweep stands. This is the same for every combination of cuts.
 type Boundary { places: List<Size>, ducts_ahead: List<Int>, kept_ahead: Int }
 
-fn Boundary.new(campus: Campus) -> Boundary {
+fn Boundary.new(campus: Campus, order: [Size]) -> Boundary {
+  claim result.places.is_empty() and result.stands_at(campus, ends_of(campus, order), 0)
+
+  spec ends = ends_of(campus, order)
   var ducts_ahead = List.filled(campus.places.size, 0)
-  for duct in campus.ducts {
-    ducts_ahead[duct.from] += 1
-    ducts_ahead[duct.to] += 1
+  for at, duct in order {
+    invariant every place, count in ducts_ahead {
+      count + ends_ahead(ends, at, place) == ends_ahead(ends, 0, place)
+    }
+
+    ducts_ahead[campus.ducts[duct].from] += 1
+    ducts_ahead[campus.ducts[duct].to] += 1
   }
 
+  proof no_kept_is_met_at_first(campus, ends, campus.places.size)
   Boundary { places: [], ducts_ahead, kept_ahead: campus.kept_count() }
 }
 
 fn Boundary.has_kept_without_ducts(self, campus: Campus) -> Bool {
+  claim if result {
+    any place, count in @ducts_ahead { count == 0 and is_kept(campus, place) }
+  }
+
   for place, count in @ducts_ahead {
     if count == 0 and campus.places[place].is_kept { return true }
   }
@@ -130,34 +149,54 @@ fn Boundary.has_kept_without_ducts(self, campus: Campus) -> Bool {
   false
 }
 
-// Moves the boundary past a duct.
-fn Boundary.cross(edit self, campus: Campus, duct: Size) -> Move {
-  var entering = List<Point>(), ends = List<Size>()
-  for place in [campus.ducts[duct].from, campus.ducts[duct].to] {
-    position = @places.find(place) else @places.size
-    if position == @places.size {
-      is_kept = campus.places[place].is_kept
-      entering.push(Point { group: u16(position), reaches_kept: is_kept })
-      @places.push(place)
-      if is_kept { @kept_ahead -= 1 }
-    }
+// Moves the boundary past a duct, which is the one at `at` in the order.
+fn Boundary.cross(
+  edit self,
+  campus: Campus,
+  duct: Size,
+  order: ProofOnly<List<Ends>>,
+  at: ProofOnly<Int>,
+) -> Move {
+  proved require @stands_at(campus, order, at)
+  proved require order.get(at) == ends_of_duct(campus, duct)
+  claim @stands_at(campus, order, at + 1)
+  claim result.is_between(campus, order, at, old @places, @places)
 
-    ends.push(position)
-    @ducts_ahead[place] -= 1
-  }
+  var entering = List<Point>()
+  from = @meet(campus, campus.ducts[duct].from, edit entering)
+  to = @meet(campus, campus.ducts[duct].to, edit entering)
+  places: ProofOnly<List<Size>> = proof_only(@places)
+  proof kept_ahead_after(campus, order, at, campus.places.size)
+  proof kept_ahead_is_zero(campus, order, at + 1, campus.places.size)
+  prove every place, count in @ducts_ahead { count == ends_ahead(order, at + 1, place) }
+  prove every place in @places { is_met(order, at + 1, place) }
+  prove covers(order, at + 1, @places)
 
   var staying = List<Size>(), leaving = List<Size>()
   for position, place in @places {
+    invariant every i in staying { i < position }
+    invariant every i in leaving { i < position }
+    invariant every i in 0..position {
+      staying.has(i) or (leaving.has(i) and @ducts_ahead[@places[i]] <= 0)
+    }
+
     if @ducts_ahead[place] > 0 { staying.push(position) } else { leaving.push(position) }
   }
 
   @places = staying.map(position => @places[position])
-  Move {
-    entering,
-    from: ends[0],
-    to: ends[1],
-    staying,
-    leaving,
-    has_met_every_kept: @kept_ahead == 0,
+  Move { entering, from, to, staying, leaving, has_met_every_kept: @kept_ahead == 0, places }
+}
+
+// Sweeps one end of a duct, and returns its position. A place that's new enters the boundary.
+fn Boundary.meet(edit self, campus: Campus, place: Size, edit entering: List<Point>) -> Size {
+  position = @places.find(place) else @places.size
+  if position == @places.size {
+    is_kept = campus.places[place].is_kept
+    entering.push(Point { group: u16(position), reaches_kept: is_kept })
+    @places.push(place)
+    if is_kept { @kept_ahead -= 1 }
   }
+
+  @ducts_ahead[place] -= 1
+  position
 }
