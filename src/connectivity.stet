@@ -42,9 +42,9 @@ pub spec fn stays_connected(campus: Campus, cuts: SpecSet<Int>) -> Bool {
 }
 
 // The list has each of the campus's ducts exactly once, and nothing else.
-pub spec fn is_each_duct_once(campus: Campus, order: [Int]) -> Bool {
+pub spec fn is_each_duct_once(campus: Campus, order: [Size]) -> Bool {
   order.size == campus.ducts.size
-    and (every duct in order { 0 <= duct < campus.ducts.size })
+    and (every duct in order { duct < campus.ducts.size })
     and (every duct in 0..campus.ducts.size { order.has(duct) })
     and every j in 0..order.size {
       every i in 0..j { order[i] != order[j] }

@@ -4,6 +4,8 @@
 // the node's `intact` or `cut` link to a node of the next. After the last step only two nodes are
 // left, `separated` and `connected`. Every step has those two as well, linked to themselves, for
 // the combinations whose outcome is already settled.
+import ./campus { Campus }
+import ./connectivity { is_each_duct_once, stays_connected }
 
 pub const separated: u32 = 0
 pub const connected: u32 = 1
@@ -25,6 +27,21 @@ pub fn settled_nodes() -> List<Node> {
 pub spec fn Step.link(self, node: Int, is_cut: Bool) -> Int {
   links = @nodes.get(node) else return separated
   if is_cut { links.cut } else { links.intact }
+}
+
+// Where this combination of cuts has led, once all of these steps are taken.
+pub spec fn node_after(start: Int, steps: [Step], cuts: SpecSet<Int>) -> Int {
+  last = steps.last() else return start
+  last.link(node_after(start, steps[..steps.size - 1], cuts), cuts.has(last.duct))
+}
+
+// The steps take each of the campus's ducts once, and a combination of cuts ends at `connected`
+// exactly when the kept places can still reach each other.
+pub spec fn decides(campus: Campus, start: Int, steps: [Step]) -> Bool {
+  opaque
+  is_each_duct_once(campus, steps.map(step => step.duct)) and every cuts: SpecSet<Int> {
+    (node_after(start, steps, cuts) == connected) == stays_connected(campus, cuts)
+  }
 }
 
 // How many combinations of exactly `cuts` cuts, among the ducts from step `at` on, lead from this

@@ -3,12 +3,12 @@
 // The boundary is the places that have both a duct that's been swept and one that hasn't. All that
 // the ducts ahead need to know of those behind is which boundary points are still joined, and which
 // of them reach a kept place. Combinations of cuts that agree on that share one node.
-part proofs/boundary
+part proofs/boundary, proofs/situations
 
 import ./campus { Campus }
-import ./connectivity { is_kept }
-import ./proofs/groups { Ends, are_ends_of, ends_ahead, is_met }
-import ./diagram { Diagram, Node, Step, connected, separated, settled_nodes }
+import ./connectivity { is_each_duct_once, is_kept, stays_connected }
+import ./proofs/groups { Ends, are_ends_of, ends_ahead, group, is_met }
+import ./diagram { Diagram, Node, Step, connected, decides, node_after, separated, settled_nodes }
 import ./ordering
 
 // What's known of one boundary point. `group` is the position of the first point that it's joined
@@ -28,27 +28,45 @@ data Move {
 
 pub fn diagram_of(campus: Campus) -> Diagram { build(campus, ordering.choose(campus).ducts) }
 
-// `order` lists each duct's position once. It affects the diagram's size, but not its answers.
+// The order affects the diagram's size, but not its answers. So it's only checked, and whatever
+// chooses it needs no proof.
 pub fn build(campus: Campus, order: [Size]) -> Diagram {
+  require campus.kept_count() >= 2
+  claim decides(campus, result.start, result.steps)
+
+  if not has_each_duct_once(campus, order) { panic("the order has each duct once") }
+  spec ends = ends_of(campus, order)
+  proof order_has_every_end(campus, order)
   var boundary = Boundary(campus, order), steps = List<Step>()
 
   // The sweep would never meet a kept place that has no ducts.
   is_hopeless = boundary.has_kept_without_ducts(campus)
   var situations = Situations {}
   start = if is_hopeless { separated } else { situations.node_for([]) }
+  proof start_is_true(campus, ends, boundary, start, situations.list())
 
   for at, duct in order {
-    invariant boundary.stands_at(campus, ends_of(campus, order), at)
+    invariant boundary.stands_at(campus, ends, at)
+    invariant steps.size == at and every i, step in steps { step.duct == order[i] }
+    invariant are_true(campus, ends, start, steps, boundary.places, situations.list())
 
-    move = boundary.cross(campus, duct, proof_only(ends_of(campus, order)), proof_only(at))
-    var nodes = settled_nodes(), next = Situations {}, scratch = Scratch {}
-    for points, _ in situations.nodes {
-      intact = move.follow(points, true, edit scratch, edit next)
-      cut = move.follow(points, false, edit scratch, edit next)
-      nodes.push(Node { intact, cut })
-    }
-
-    steps.push(Step { duct, nodes })
+    spec places = boundary.places
+    move = boundary.cross(campus, duct, proof_only(ends), proof_only(at))
+    var next = Situations {}
+    step = Step { duct, nodes: move.follow_all(situations, edit next) }
+    proof step_keeps_the_truth(
+      campus,
+      ends,
+      start,
+      steps,
+      step,
+      move,
+      places,
+      boundary.places,
+      situations.list(),
+      next.list(),
+    )
+    steps.push(step)
     situations = next
   }
 
@@ -56,12 +74,53 @@ pub fn build(campus: Campus, order: [Size]) -> Diagram {
   Diagram { start, steps }
 }
 
+fn has_each_duct_once(campus: Campus, order: [Size]) -> Bool {
+  claim if result { is_each_duct_once(campus, order) }
+
+  var is_swept = List.filled(campus.ducts.size, false)
+  for at, duct in order {
+    invariant every other, is_done in is_swept { is_done == order[..at].has(other) }
+    invariant every j in 0..at {
+      order[j] < is_swept.size and every i in 0..j { order[i] != order[j] }
+    }
+
+    if is_swept.get(duct) != false { return false }
+    is_swept[duct] = true
+  }
+
+  order.size == campus.ducts.size and not is_swept.has(false)
+}
+
 // The unsettled situations between two steps, in the order of their nodes.
 type Situations { nodes: Map<List<Point>, u32> = Map() }
+  claim every i, entry in @nodes.entry_list() { entry.value == connected + 1 + i }
+
+spec fn Situations.list(self) -> List<List<Point>> { @nodes.entry_list().map(entry => entry.key) }
 
 fn Situations.node_for(edit self, points: List<Point>) -> u32 {
+  claim (old self).list().is_prefix_of(@list())
+  claim result > connected and @list().get(result - 2) == points
+
   unused = u32(connected + 1 + @nodes.size)
   @nodes.get_or_insert(points, unused)
+}
+
+// Returns a step's nodes, and adds the situations that they lead to to `next`.
+fn Move.follow_all(self, situations: Situations, edit next: Situations) -> List<Node> {
+  claim result.size == 2 + situations.nodes.size and @links(situations.list(), result, next.list())
+
+  var nodes = settled_nodes(), scratch = Scratch {}
+  for points, _ in situations.nodes {
+    invariant nodes.size + _rest.size() == 2 + situations.nodes.size
+    invariant @links(situations.list(), nodes, next.list())
+
+    prove situations.list().get(nodes.size - 2) == points
+    intact = @follow(points, true, edit scratch, edit next)
+    cut = @follow(points, false, edit scratch, edit next)
+    nodes.push(Node { intact, cut })
+  }
+
+  nodes
 }
 
 // Lists that `follow` reuses, so that it only allocates for a new situation.
@@ -75,16 +134,22 @@ fn Move.follow(
   edit scratch: Scratch,
   edit next: Situations,
 ) -> u32 {
+  claim (old next).list().is_prefix_of(next.list())
+  claim @leads_to(@crossed(before, is_intact), result, next.list())
+
   edit points = scratch.points
   points.clear()
   points.extend(before)
   points.extend(@entering)
   if is_intact { join(edit points, @from, @to) }
+  prove points == @crossed(before, is_intact)
 
   if @has_met_every_kept and are_kept_joined(points) { return connected }
 
   // A group that leaves the boundary can never be joined to the other kept places.
-  for position in @leaving {
+  for done, position in @leaving {
+    invariant every i in 0..done { not @is_stranded(points, @leaving[i]) }
+
     point = points[position]
     if point.reaches_kept and not @staying.any(at => points[at].group == point.group) {
       return separated
@@ -92,7 +157,10 @@ fn Move.follow(
   }
 
   scratch.staying.clear()
-  for position in @staying {
+  for done, position in @staying {
+    invariant scratch.staying.size == done
+    invariant every i in 0..done { @is_renamed(points, i, scratch.staying[i]) }
+
     point = points[position]
     first = @staying.find_where(at => points[at].group == point.group)
       else panic("a point is in its own group")
@@ -103,6 +171,8 @@ fn Move.follow(
 }
 
 fn join(edit points: [Point], from: Size, to: Size) {
+  claim points == joined_points(old points, from, to)
+
   (a, b) = (points[from], points[to])
   joined = Point { group: a.group, reaches_kept: a.reaches_kept or b.reaches_kept }
   for edit point in points {
@@ -111,6 +181,8 @@ fn join(edit points: [Point], from: Size, to: Size) {
 }
 
 fn are_kept_joined(points: [Point]) -> Bool {
+  claim result == have_one_kept_group(points)
+
   first = points.first_where(point => point.reaches_kept)
     else panic("an unsettled situation has the kept places on its boundary")
   points.all(point => not point.reaches_kept or point.group == first.group)

@@ -43,3 +43,10 @@ test "a ring's combinations share a few nodes, however long it is" {
   campus = model.campus_of(List.filled(100, true), ends)
   expect build(campus, model.file_order(campus)).steps.all(step => step.nodes.size <= 4)
 }
+
+test "an order that leaves out a duct, repeats one or makes one up is caught" {
+  campus = model.campus_of([true, true], List.filled(3, (Size(0), Size(1))))
+  expect has_each_duct_once(campus, [2, 0, 1])
+  orders: List<List<Size>> = [[], [0, 1], [0, 1, 1], [0, 1, 2, 0], [0, 1, 3]]
+  expect orders.all(order => not has_each_duct_once(campus, order))
+}

@@ -105,3 +105,8 @@ proof fn kept_ahead_is_zero(campus: Campus, order: [Ends], at: Int, count: Int) 
 
   if count > 0 { kept_ahead_is_zero(campus, order, at, count - 1) }
 }
+
+proof fn order_has_every_end(campus: Campus, order: [Size]) {
+  require is_each_duct_once(campus, order)
+  claim are_ends_of(campus, ends_of(campus, order))
+}
