@@ -50,3 +50,22 @@ pub spec fn is_each_duct_once(campus: Campus, order: [Size]) -> Bool {
       every i in 0..j { order[i] != order[j] }
     }
 }
+
+// How many combinations of exactly `size` cuts have this outcome.
+pub spec fn combinations(campus: Campus, size: Int, is_connected: Bool) -> Int {
+  combinations_among(campus, range_list(0, campus.ducts.size), SpecSet<Int>(), size, is_connected)
+}
+
+// The same for `more` cuts besides `cuts`. It tries both fates of each undecided duct.
+pub spec fn combinations_among(
+  campus: Campus,
+  undecided: [Int],
+  cuts: SpecSet<Int>,
+  more: Int,
+  is_connected: Bool,
+) -> Int {
+  duct =
+    undecided.first() else return Int(more == 0 and stays_connected(campus, cuts) == is_connected)
+  combinations_among(campus, undecided[1..], cuts, more, is_connected)
+    + combinations_among(campus, undecided[1..], cuts.with_key(duct), more - 1, is_connected)
+}

@@ -7,6 +7,7 @@ part proofs/counts
 
 import big { Nat, power }
 import parallel
+import ./connectivity { combinations }
 import ./diagram { Diagram, connected }
 
 // `ways` is the number of ways to choose that many ducts.
@@ -19,17 +20,18 @@ pub spec fn choose(n: Int, k: Int) -> Int {
 
 // Returns a row for each number of cuts, from none to all.
 pub fn by_cuts(diagram: Diagram) -> List<Row> {
-  claim result.size == diagram.steps.size + 1
+  claim result.size == diagram.campus.ducts.size + 1
   claim every cuts, row in result {
-    row.connected.value() == diagram.combinations(0, diagram.start, cuts, true)
-      and row.separated.value() == diagram.combinations(0, diagram.start, cuts, false)
+    row.connected.value() == combinations(diagram.campus, cuts, true)
+      and row.separated.value() == combinations(diagram.campus, cuts, false)
   }
 
   claim every cuts, row in result {
-    row.ways.value() == choose(diagram.steps.size, cuts)
+    row.ways.value() == choose(diagram.campus.ducts.size, cuts)
       and row.connected.value() + row.separated.value() == row.ways.value()
   }
 
+  proof diagram.counts_the_campus()
   packed = pack(diagram)
   surviving = unpack(diagram, packed, diagram.start)
 

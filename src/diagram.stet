@@ -4,8 +4,11 @@
 // the node's `intact` or `cut` link to a node of the next. After the last step only two nodes are
 // left, `separated` and `connected`. Every step has those two as well, linked to themselves, for
 // the combinations whose outcome is already settled.
+part proofs/diagram
+
 import ./campus { Campus }
 import ./connectivity { is_each_duct_once, stays_connected }
+import ./proofs/any_order
 
 pub const separated: u32 = 0
 pub const connected: u32 = 1
@@ -16,7 +19,18 @@ pub data Node { intact: u32, cut: u32 }
 pub data Step { duct: Size, nodes: List<Node> }
   where nodes.size >= 2 and nodes[connected] == Node { intact: connected, cut: connected }
 
-pub data Diagram { start: u32, steps: List<Step> }
+pub type Diagram {
+  pub readonly campus: Campus,
+  pub readonly start: u32,
+  pub readonly steps: List<Step>,
+}
+  claim decides(@campus, @start, @steps)
+
+pub fn Diagram.new(campus: Campus, start: u32, take steps: List<Step>) -> Diagram {
+  proved require decides(campus, start, steps)
+
+  Diagram { campus, start, steps }
+}
 
 // Returns the nodes that every step begins with.
 pub fn settled_nodes() -> List<Node> {

@@ -8,7 +8,7 @@ part proofs/boundary, proofs/situations
 import ./campus { Campus }
 import ./connectivity { is_each_duct_once, is_kept, stays_connected }
 import ./proofs/groups { Ends, are_ends_of, ends_ahead, group, is_met }
-import ./diagram { Diagram, Node, Step, connected, decides, node_after, separated, settled_nodes }
+import ./diagram { Diagram, Node, Step, connected, node_after, separated, settled_nodes }
 import ./ordering
 
 // What's known of one boundary point. `group` is the position of the first point that it's joined
@@ -26,13 +26,17 @@ data Move {
   places: ProofOnly<List<Size>>,  // The place at each position.
 }
 
-pub fn diagram_of(campus: Campus) -> Diagram { build(campus, ordering.choose(campus).ducts) }
+pub fn diagram_of(campus: Campus) -> Diagram {
+  claim identical(result.campus, campus)
+
+  build(campus, ordering.choose(campus).ducts)
+}
 
 // The order affects the diagram's size, but not its answers. So it's only checked, and whatever
 // chooses it needs no proof.
 pub fn build(campus: Campus, order: [Size]) -> Diagram {
   require campus.kept_count() >= 2
-  claim decides(campus, result.start, result.steps)
+  claim identical(result.campus, campus)
 
   if not has_each_duct_once(campus, order) { panic("the order has each duct once") }
   spec ends = ends_of(campus, order)
@@ -71,7 +75,7 @@ pub fn build(campus: Campus, order: [Size]) -> Diagram {
   }
 
   if not situations.nodes.is_empty() { panic("the last duct settles every combination") }
-  Diagram { start, steps }
+  Diagram(campus, start, steps)
 }
 
 fn has_each_duct_once(campus: Campus, order: [Size]) -> Bool {
