@@ -1,6 +1,8 @@
 // What it means for a campus to stay connected. The claims are stated in these terms, and none of
 // this is built into the program. A combination of cuts is a set of positions in `Campus.ducts`.
+import big { power }
 import ./campus { Campus }
+import ./chance { Chance }
 
 pub spec fn is_kept(campus: Campus, place: Int) -> Bool {
   campus.places.get(place) is some(found) and found.is_kept
@@ -68,4 +70,34 @@ pub spec fn combinations_among(
     undecided.first() else return Int(more == 0 and stays_connected(campus, cuts) == is_connected)
   combinations_among(campus, undecided[1..], cuts, more, is_connected)
     + combinations_among(campus, undecided[1..], cuts.with_key(duct), more - 1, is_connected)
+}
+
+// This is exactly the chance that the campus stays connected, if ducts are cut independently. It
+// has as many decimal places as all the ducts' chances together.
+pub spec fn is_connection_chance(campus: Campus, chance: Chance) -> Bool {
+  all = range_list(0, campus.ducts.size)
+  chance.units.value() == connected_units(campus, all, SpecSet<Int>())
+    and chance.places == all.sum(duct => decimal_places(campus, duct))
+}
+
+// Over each connected combination of the undecided ducts' fates, this adds up the product of those
+// fates' chances. Each chance is a numerator, over 10 to the power of its duct's decimal places.
+pub spec fn connected_units(campus: Campus, undecided: [Int], cuts: SpecSet<Int>) -> Int {
+  duct = undecided.first() else return Int(stays_connected(campus, cuts))
+  connected_units(campus, undecided[1..], cuts) * intact_units(campus, duct)
+    + connected_units(campus, undecided[1..], cuts.with_key(duct)) * cut_units(campus, duct)
+}
+
+pub spec fn decimal_places(campus: Campus, duct: Int) -> Size {
+  found = campus.ducts.get(duct) else return 0
+  found.cut_chance.places
+}
+
+pub spec fn cut_units(campus: Campus, duct: Int) -> Int {
+  found = campus.ducts.get(duct) else return 0
+  found.cut_chance.units.value()
+}
+
+pub spec fn intact_units(campus: Campus, duct: Int) -> Int {
+  power(10, decimal_places(campus, duct)) - cut_units(campus, duct)
 }

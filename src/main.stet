@@ -45,7 +45,7 @@ fn print_report(map: MapFile, options: Options, print: fn([u8]) fails io.Error) 
   }
 
   diagram = sweep.build(map.campus, order.ducts)
-  today = reliability.connection_chance(diagram, map.campus.ducts)
+  today = reliability.connection_chance(diagram)
   print(report.connection(today))
   rows = counts.by_cuts(diagram)
   print(report.count_table(rows))

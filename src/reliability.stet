@@ -1,42 +1,26 @@
 // Works out the exact chance that the kept places stay connected. Ducts are cut independently.
-import big { Nat, power }
+part proofs/reliability
+
+import big { Nat }
 import parallel
-import ./campus { Duct }
 import ./chance { Chance }
+import ./connectivity { is_connection_chance }
 import ./diagram { Diagram, connected }
+import ./proofs/any_order
 
-// The chance of ending up connected from this node, as a numerator and a number of decimal places.
-// Over every combination of cuts, it adds up the product of the ducts' chances of their fates.
-spec fn units_from(diagram: Diagram, ducts: [Duct], at: Int, node: Int) -> Int {
-  decreases diagram.steps.size - at
+pub fn connection_chance(diagram: Diagram) -> Chance {
+  claim is_connection_chance(diagram.campus, result)
 
-  step = diagram.steps.get(at) else return Int(node == connected)
-  duct = ducts.get(step.duct) else return 0
-  cut = duct.cut_chance.units.value()
-  intact = power(10, duct.cut_chance.places) - cut
-  units_from(diagram, ducts, at + 1, step.link(node, false)) * intact
-    + units_from(diagram, ducts, at + 1, step.link(node, true)) * cut
-}
-
-spec fn places_from(diagram: Diagram, ducts: [Duct], at: Int) -> Int {
-  decreases diagram.steps.size - at
-
-  step = diagram.steps.get(at) else return 0
-  duct = ducts.get(step.duct) else return 0
-  duct.cut_chance.places + places_from(diagram, ducts, at + 1)
-}
-
-pub fn connection_chance(diagram: Diagram, ducts: [Duct]) -> Chance {
-  claim result.units.value() == units_from(diagram, ducts, 0, diagram.start)
-  claim result.places == places_from(diagram, ducts, 0)
+  proof diagram.begins_with_every_duct()
+  proof weighs_the_rest(diagram, 0, range_list(0, diagram.campus.ducts.size), SpecSet<Int>())
 
   // The chance of ending up connected from each node of a step, in units of 10^-places.
   var after: List<Nat> = [Nat.zero(), Nat.from_u64(1)], places = 0
   for at, step in reverse diagram.steps {
-    invariant every node, units in after { units.value() == units_from(diagram, ducts, at, node) }
-    invariant places == places_from(diagram, ducts, at)
+    invariant every node, units in after { units.value() == units_from(diagram, at, node) }
+    invariant places == places_from(diagram, at)
 
-    cut = ducts[step.duct].cut_chance
+    cut = diagram.campus.ducts[step.duct].cut_chance
     intact = cut.complement()
     after = parallel.map(step.nodes, node => {
       after[node.intact].mul(intact.units).add(after[node.cut].mul(cut.units))

@@ -4,7 +4,7 @@ import ./map_file
 import ./model
 import ./sweep
 
-fn chance_of(campus: Campus) -> Chance { connection_chance(sweep.diagram_of(campus), campus.ducts) }
+fn chance_of(campus: Campus) -> Chance { connection_chance(sweep.diagram_of(campus)) }
 
 test "the chance is that of trying every combination" (seed: u64) {
   var rng = random.new(seed)

@@ -45,7 +45,7 @@ pub fn advise(campus: Campus, today: Chance, trenches: [Trench], budget: Euros?)
 // A new duct can change which order is best, so the campus gets a sweep of its own.
 fn appraise(campus: Campus, trench: Trench) -> Appraisal {
   dug = Campus { places: campus.places, ducts: campus.ducts + [trench.duct] }
-  Appraisal { trench, connection: reliability.connection_chance(sweep.diagram_of(dug), dug.ducts) }
+  Appraisal { trench, connection: reliability.connection_chance(sweep.diagram_of(dug)) }
 }
 
 // Of two that improve the chance equally, the cheaper comes first, and then the earlier in the map.

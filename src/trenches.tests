@@ -3,7 +3,7 @@ import ./map_file
 import ./model
 
 fn advice_for(campus: Campus, trenches: [Trench], budget: Euros?) -> Advice {
-  today = reliability.connection_chance(sweep.diagram_of(campus), campus.ducts)
+  today = reliability.connection_chance(sweep.diagram_of(campus))
   advise(campus, today, trenches, budget)
 }
 
