@@ -11,6 +11,14 @@ pub spec fn exceeds(a: Chance, b: Chance) -> Bool {
   a.units.value() * power(10, b.places) > b.units.value() * power(10, a.places)
 }
 
+// Says that difference = a - b, once both are written to the same number of places.
+pub spec fn is_difference(difference: Chance, a: Chance, b: Chance) -> Bool {
+  difference.places == max(a.places, b.places)
+    and difference.units.value()
+      == a.units.value() * power(10, difference.places - a.places)
+        - b.units.value() * power(10, difference.places - b.places)
+}
+
 // The units of a certainty, at this many decimal places.
 fn whole(places: Size) -> Nat { Nat.from_u64(10).pow(places) }
 
@@ -57,6 +65,8 @@ pub fn Chance.is_above(self, other: Chance) -> Bool {
 
 // Returns none if `other` is the greater.
 pub fn Chance.minus(self, other: Chance) -> Chance? {
+  claim if result is some(difference) { is_difference(difference, self, other) }
+
   places = max(@places, other.places)
   Chance.of(try @padded(places - @places).checked_sub(other.padded(places - other.places)), places)
 }

@@ -1,7 +1,8 @@
 // Ranks the proposed trenches, and recommends one. Each is judged alone against today's campus.
 import parallel
 import ./campus { Campus, Duct, Euros, Trench }
-import ./chance { Chance, exceeds }
+import ./chance { Chance, exceeds, is_difference }
+import ./connectivity { is_connection_chance }
 import ./reliability
 import ./sweep
 
@@ -10,6 +11,15 @@ pub data Appraisal { trench: Trench, connection: Chance }
 
 // `ranking` has the greatest improvement first. `recommended` is a position in it.
 pub data Advice { ranking: List<Appraisal>, recommended: Size? }
+
+// The appraisal's chance is that of a campus with the same places and ducts, and the trench too.
+pub spec fn is_true_of(campus: Campus, appraisal: Appraisal) -> Bool {
+  any dug: Campus {
+    dug.places == campus.places
+      and dug.ducts == campus.ducts + [appraisal.trench.duct]
+      and is_connection_chance(dug, appraisal.connection)
+  }
+}
 
 // The choice is affordable and helps, and no affordable trench helps more. Nothing is chosen only
 // if no affordable trench helps.
@@ -31,19 +41,30 @@ spec fn is_none_better(chance: Chance, all: [Appraisal], budget: Euros?) -> Bool
   }
 }
 
-// `today` is the campus's connection chance as it stands.
 pub fn advise(campus: Campus, today: Chance, trenches: [Trench], budget: Euros?) -> Advice {
-  claim is_permutation(result.ranking, trenches.map(trench => appraise(campus, trench)))
+  proved require is_connection_chance(campus, today)
+  claim is_permutation(result.ranking.map(appraisal => appraisal.trench), trenches)
+  claim every appraisal in result.ranking { is_true_of(campus, appraisal) }
   claim is_sound(result.recommended, result.ranking, today, budget)
 
   var ranking = parallel.map(trenches, trench => appraise(campus, trench))
+  spec unranked = ranking
   rank(edit ranking)
+
+  // These steps spare the prover a long search.
+  proof {
+    prove unranked.map(appraisal => appraisal.trench) == trenches
+    permutation_map(ranking, unranked, appraisal => appraisal.trench)
+  }
+
   recommended = recommend(ranking, today, budget)
   Advice { ranking, recommended }
 }
 
 // A new duct can change which order is best, so the campus gets a sweep of its own.
 fn appraise(campus: Campus, trench: Trench) -> Appraisal {
+  claim identical(result.trench, trench) and is_true_of(campus, result)
+
   dug = Campus { places: campus.places, ducts: campus.ducts + [trench.duct] }
   Appraisal { trench, connection: reliability.connection_chance(sweep.diagram_of(dug)) }
 }
@@ -79,5 +100,7 @@ fn recommend(appraisals: [Appraisal], today: Chance, budget: Euros?) -> Size? {
 }
 
 pub fn Appraisal.improvement(self, today: Chance) -> Chance {
+  claim is_difference(result, @connection, today)
+
   @connection.minus(today) else panic("one more duct can't lower the chance")
 }
