@@ -101,3 +101,8 @@ pub spec fn cut_units(campus: Campus, duct: Int) -> Int {
 pub spec fn intact_units(campus: Campus, duct: Int) -> Int {
   power(10, decimal_places(campus, duct)) - cut_units(campus, duct)
 }
+
+// How many of the campus's ducts this combination cuts.
+pub spec fn cut_count(campus: Campus, cuts: SpecSet<Int>) -> Int {
+  range_list(0, campus.ducts.size).count(duct => cuts.has(duct))
+}

@@ -2,6 +2,8 @@
 // them than would fit in memory, so they're found one at a time.
 part proofs/smallest_cuts
 
+import ./campus { Campus }
+import ./connectivity { combinations, cut_count, stays_connected }
 import ./diagram { Diagram, connected }
 
 // `size` is 0 if the kept places are apart even with nothing cut. `needed` has, for each step's
@@ -12,20 +14,48 @@ pub type SmallestCuts {
   needed: List<List<u32>>,
   pending: List<Prefix>,
 }
+  claim @size <= @diagram.steps.size and has_fewest(@needed, @diagram)
+  claim every prefix in @pending { prefix.is_smallest(@diagram, @size) }
+
+// The cuts that are still to come.
+pub spec fn SmallestCuts.remaining(self) -> List<List<Size>> {
+  completions(@diagram, @size, @pending)
+}
 
 // The beginning of at least one smallest cut: the ducts that it cuts on its way to this node.
 data Prefix { step: Size, node: u32, ducts: List<Size> }
 
+// The list and the set have the same ducts of the campus.
+pub spec fn is_same_cut(campus: Campus, ducts: [Size], cuts: SpecSet<Int>) -> Bool {
+  every duct in 0..campus.ducts.size { ducts.has(duct) == cuts.has(duct) }
+}
+
+// Each listed cut has `size` ducts and separates the kept places, and no fewer ducts would. Every
+// combination of that size that separates them is listed exactly once.
+pub spec fn are_smallest_cuts(campus: Campus, size: Int, listed: [List<Size>]) -> Bool {
+  (every ducts in listed {
+    ducts.size == size
+      and (every duct in ducts { duct < campus.ducts.size })
+      and not stays_connected(campus, SpecSet<Int>.of(ducts))
+  })
+    and (every cuts: SpecSet<Int> {
+      stays_connected(campus, cuts) or cut_count(campus, cuts) >= size
+    })
+    and every cuts: SpecSet<Int> {
+      listed.count(ducts => is_same_cut(campus, ducts, cuts))
+        == Int(cut_count(campus, cuts) == size and not stays_connected(campus, cuts))
+    }
+}
+
 pub fn find(diagram: Diagram) -> SmallestCuts {
-  claim diagram.combinations(0, diagram.start, result.size, false) > 0
-  claim every cuts in 0..result.size { diagram.combinations(0, diagram.start, cuts, false) == 0 }
+  claim are_smallest_cuts(diagram.campus, result.size, result.remaining())
+  claim result.remaining().size == combinations(diagram.campus, result.size, false) > 0
 
   // Once the places are connected for good, it would take more cuts than there are ducts.
   var needed: List<List<u32>> = [[0, u32(diagram.steps.size + 1)]]
   for at, step in reverse diagram.steps {
-    invariant every node, fewest in needed[needed.size - 1] {
-      fewest == fewest_from(diagram, at, node)
-    }
+    invariant needed.size == diagram.steps.size - at + 1
+    invariant every back, row in needed { has_fewest_at(row, diagram, diagram.steps.size - back) }
 
     after = needed[needed.size - 1]
     needed.push(step.nodes.map(node => min(after[node.intact], after[node.cut] + 1)))
@@ -34,10 +64,7 @@ pub fn find(diagram: Diagram) -> SmallestCuts {
   needed.reverse()
   size = needed[0][diagram.start]
   if size > diagram.steps.size { panic("cutting every duct separates two kept places") }
-  proof fewest_separates(diagram, 0, diagram.start)
-  prove every cuts in 0..size { diagram.combinations(0, diagram.start, cuts, false) == 0 } by {
-    fewer_never_separate(diagram, 0, diagram.start, cuts)
-  }
+  proof lists_the_smallest(diagram, size)
 
   SmallestCuts {
     size,
@@ -50,12 +77,38 @@ pub fn find(diagram: Diagram) -> SmallestCuts {
 // Each cut is its ducts' positions in the campus, in rising order.
 pub SmallestCuts is Iterator {
   fn next(edit self) -> List<Size>? {
+    claim @size == old @size
+    claim if result is some(ducts) {
+      (old self).remaining().first() is some(first)
+        and is_permutation(ducts, first)
+        and @remaining() == (old self).remaining()[1..]
+    } else {
+      (old self).remaining().is_empty() and @remaining().is_empty()
+    }
+
+    spec before = @remaining()
     var prefix = try @pending.pop()
     while prefix.ducts.size < @size {
+      invariant prefix.is_smallest(@diagram, @size)
+      invariant every other in @pending { other.is_smallest(@diagram, @size) }
+      invariant before
+        == prefix.completions(@diagram, @size) + completions(@diagram, @size, @pending)
+
       step = @diagram.steps[prefix.step]
       node = step.nodes[prefix.node]
       cuts_left = @size - prefix.ducts.size
       prefix.step += 1
+
+      proof {
+        too_few_list_nothing(@diagram, prefix.step, node.intact, cuts_left, prefix.ducts)
+        too_few_list_nothing(
+          @diagram,
+          prefix.step,
+          node.cut,
+          cuts_left - 1,
+          prefix.ducts + [step.duct],
+        )
+      }
 
       can_spare = @needed[prefix.step][node.intact] == cuts_left
       can_cut = @needed[prefix.step][node.cut] == cuts_left - 1
@@ -68,6 +121,7 @@ pub SmallestCuts is Iterator {
       }
     }
 
+    proof no_more_lists_itself(@diagram, prefix.step, prefix.node, prefix.ducts)
     prefix.ducts.sorted()
   }
 }

@@ -99,3 +99,22 @@ pub proof fn Diagram.counts_the_campus(self) {
 
   @takes_each_duct_once()
 }
+
+// How many of the ducts from step `at` on this combination cuts.
+pub spec fn Diagram.cuts_ahead(self, at: Int, cuts: SpecSet<Int>) -> Int {
+  decreases @steps.size - at
+
+  step = @steps.get(at) else return 0
+  Int(cuts.has(step.duct)) + @cuts_ahead(at + 1, cuts)
+}
+
+pub proof fn Diagram.counts_cuts_ahead(self, at: Int, undecided: [Int], cuts: SpecSet<Int>) {
+  require @has_left(at, undecided, SpecSet<Int>())
+  decreases @steps.size - at
+  claim @cuts_ahead(at, cuts) == undecided.count(duct => cuts.has(duct))
+
+  if @steps.get(at) is some(step) and undecided.find(step.duct) is some(i) {
+    @decides_one_duct(at, undecided, i, SpecSet<Int>())
+    @counts_cuts_ahead(at + 1, undecided.without(i), cuts)
+  }
+}
