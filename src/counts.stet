@@ -7,6 +7,7 @@ part proofs/counts
 
 import big { Nat, power }
 import parallel
+import ./campus { Campus }
 import ./connectivity { combinations }
 import ./diagram { Diagram, connected }
 
@@ -18,18 +19,19 @@ pub spec fn choose(n: Int, k: Int) -> Int {
   if n <= 0 { Int(k == 0) } else { choose(n - 1, k) + choose(n - 1, k - 1) }
 }
 
-// Returns a row for each number of cuts, from none to all.
-pub fn by_cuts(diagram: Diagram) -> List<Row> {
-  claim result.size == diagram.campus.ducts.size + 1
-  claim every cuts, row in result {
-    row.connected.value() == combinations(diagram.campus, cuts, true)
-      and row.separated.value() == combinations(diagram.campus, cuts, false)
-  }
-
-  claim every cuts, row in result {
-    row.ways.value() == choose(diagram.campus.ducts.size, cuts)
+// There's a row for each number of cuts, from none to all. It counts the campus's combinations of
+// that many, and its two outcomes sum to the ways to choose those ducts.
+pub spec fn are_counts_of(campus: Campus, rows: [Row]) -> Bool {
+  rows.size == campus.ducts.size + 1 and every cuts, row in rows {
+    row.connected.value() == combinations(campus, cuts, true)
+      and row.separated.value() == combinations(campus, cuts, false)
+      and row.ways.value() == choose(campus.ducts.size, cuts)
       and row.connected.value() + row.separated.value() == row.ways.value()
   }
+}
+
+pub fn by_cuts(diagram: Diagram) -> List<Row> {
+  claim are_counts_of(diagram.campus, result)
 
   proof diagram.counts_the_campus()
   packed = pack(diagram)

@@ -1,5 +1,4 @@
 import random
-import ./campus { Campus }
 import ./model
 import ./sweep
 

@@ -3,6 +3,7 @@ import cli
 import io
 import system
 import ./campus { Euros, parse_euros }
+import ./connectivity { is_connection_chance }
 import ./counts
 import ./map_file { MapFile, Mistake }
 import ./ordering
@@ -35,7 +36,33 @@ fn read_map(source: cli.FileOrDash) -> MapFile {
   map_file.parse(text)
 }
 
+fn budget_in_force(map: MapFile, options: Options) -> Euros? {
+  if options.budget is some(text) { parse_euros(text) } else { map.budget }
+}
+
 fn print_report(map: MapFile, options: Options, print: fn([u8]) fails io.Error) {
+  // Each section is given the true answers for this map. Turning them into text is only tested.
+  claim before report.connection(chance) { is_connection_chance(map.campus, chance) }
+  claim before report.count_table(rows) { counts.are_counts_of(map.campus, rows) }
+  claim before report.trench_table(ranking, today, budget) {
+    is_connection_chance(map.campus, today)
+      and trenches.are_appraised(map.campus, map.trenches, ranking)
+      and budget == budget_in_force(map, options)
+  }
+
+  claim before report.recommendation(advice, today, budget) {
+    is_connection_chance(map.campus, today)
+      and trenches.are_appraised(map.campus, map.trenches, advice.ranking)
+      and budget == budget_in_force(map, options)
+      and trenches.is_sound(advice.recommended, advice.ranking, today, budget)
+  }
+
+  claim before report.print_cuts(campus, cuts, total, _, _) {
+    campus == map.campus
+      and smallest_cuts.are_smallest_cuts(campus, cuts.size, cuts.remaining())
+      and total.value() == cuts.remaining().size
+  }
+
   print(report.summary(map.campus))
   order = ordering.choose(map.campus)
   if order.width >= costly_width {
@@ -51,7 +78,7 @@ fn print_report(map: MapFile, options: Options, print: fn([u8]) fails io.Error) 
   print(report.count_table(rows))
 
   if not map.trenches.is_empty() {
-    budget = if options.budget is some(text) { parse_euros(text) } else { map.budget }
+    budget = budget_in_force(map, options)
     advice = trenches.advise(map.campus, today, map.trenches, budget)
     print(report.trench_table(advice.ranking, today, budget))
     print(report.recommendation(advice, today, budget))

@@ -12,8 +12,14 @@ pub data Appraisal { trench: Trench, connection: Chance }
 // `ranking` has the greatest improvement first. `recommended` is a position in it.
 pub data Advice { ranking: List<Appraisal>, recommended: Size? }
 
+// The ranking has each of these trenches once, with its true chance.
+pub spec fn are_appraised(campus: Campus, trenches: [Trench], ranking: [Appraisal]) -> Bool {
+  is_permutation(ranking.map(appraisal => appraisal.trench), trenches)
+    and every appraisal in ranking { is_true_of(campus, appraisal) }
+}
+
 // The appraisal's chance is that of a campus with the same places and ducts, and the trench too.
-pub spec fn is_true_of(campus: Campus, appraisal: Appraisal) -> Bool {
+spec fn is_true_of(campus: Campus, appraisal: Appraisal) -> Bool {
   any dug: Campus {
     dug.places == campus.places
       and dug.ducts == campus.ducts + [appraisal.trench.duct]
@@ -23,7 +29,7 @@ pub spec fn is_true_of(campus: Campus, appraisal: Appraisal) -> Bool {
 
 // The choice is affordable and helps, and no affordable trench helps more. Nothing is chosen only
 // if no affordable trench helps.
-spec fn is_sound(choice: Size?, all: [Appraisal], today: Chance, budget: Euros?) -> Bool {
+pub spec fn is_sound(choice: Size?, all: [Appraisal], today: Chance, budget: Euros?) -> Bool {
   position = choice else return is_none_better(today, all, budget)
   best = all.get(position) else return false
   budget is some(limit)
@@ -43,8 +49,7 @@ spec fn is_none_better(chance: Chance, all: [Appraisal], budget: Euros?) -> Bool
 
 pub fn advise(campus: Campus, today: Chance, trenches: [Trench], budget: Euros?) -> Advice {
   proved require is_connection_chance(campus, today)
-  claim is_permutation(result.ranking.map(appraisal => appraisal.trench), trenches)
-  claim every appraisal in result.ranking { is_true_of(campus, appraisal) }
+  claim are_appraised(campus, trenches, result.ranking)
   claim is_sound(result.recommended, result.ranking, today, budget)
 
   var ranking = parallel.map(trenches, trench => appraise(campus, trench))
