@@ -32,8 +32,7 @@ type Budget = Text
 
 fn read_map(source: cli.FileOrDash) -> MapFile {
   bytes = io.reader_or_stdin(source.path()).read_all()
-  text = bytes.utf8() else fail Mistake { line_number: none, message: "the map isn't UTF-8" }
-  map_file.parse(text)
+  map_file.parse(map_file.decode(bytes))
 }
 
 fn budget_in_force(map: MapFile, options: Options) -> Euros? {

@@ -130,7 +130,7 @@ test "a mistake in the map exits with 1, and prints no report" with scenarios {
     expect run_command("-", input: "{chain}keep gate")
       == refused(1, "line 5: the place 'gate' is declared twice")
     expect run_command("-") == refused(1, "the map has to keep at least two places")
-    expect run_command("-", input: [0xff]) == refused(1, "the map isn't UTF-8")
+    expect run_command("-", input: [0xff]) == refused(1, "line 1: the map isn't UTF-8")
   })
 }
 

@@ -15,6 +15,13 @@ data Line { number: Int, words: List<Text> }
 
 fn Line.mistake(self, message: Str) -> Mistake { Mistake { line_number: @number, message } }
 
+pub fn decode(bytes: [u8]) -> Str {
+  if bytes.utf8() is some(text) { return text }
+  at = bytes.find_invalid_utf8() else panic("some byte isn't UTF-8")
+  line_number = bytes[..at].count(byte => byte == '\n') + 1
+  fail Mistake { line_number, message: "the map isn't UTF-8" }
+}
+
 pub fn parse(text: Str) -> MapFile {
   lines = split_lines(text)
 

@@ -54,6 +54,14 @@ test "a mistake is refused with its line number" {
     == "the line has a control character"
 }
 
+test "a byte that isn't UTF-8 is refused with its line number" {
+  // This is "Cúirt" as an editor saves it in Latin-1.
+  latin_1 = concat([sample, "\nplace C", [0xfa], "irt\nplace shed\n"])
+  expect decode(latin_1) fails Mistake { line_number: 9, .. }
+  expect decode(concat(["keep a b\r\n\r\n# ", [0xc3]])) fails Mistake { line_number: 3, .. }
+  expect decode(sample) == sample
+}
+
 test "a map with nothing to connect is refused" {
   expect parse(each("", "keep a\nplace b")) fails Mistake { line_number: none, .. }
 }
