@@ -1,3 +1,6 @@
+import random
+import ./model
+
 fn read(text: Str) -> Chance { Chance.parse(text) else panic("the test's chance is valid") }
 
 test "a chance is a decimal or a percentage" {
@@ -28,6 +31,29 @@ test "what's printed reads back the same" (units: u16, extra_places: u8) {
   chance = Chance.of(Nat.from_u64(units), 5 + Int(extra_places)) else panic("it's below 1")
   expect read(chance.exact_text()).exact_text() == chance.exact_text()
   expect chance.complement().complement() == chance
+}
+
+test "a chance of any length is read and printed with every digit" (seed: u64) {
+  var rng = random.new(seed)
+  chance = model.random_chance(edit rng)
+  text = model.decimal_text(chance.units, chance.places)
+  percentage = model.decimal_text(chance.units.mul(Nat.from_u64(100)), chance.places)
+  expect chance.exact_text() == text
+  expect read(text).exact_text() == text
+  expect read("{percentage}%").exact_text() == text
+}
+
+test "a rounded figure is the nearest with four digits" (units: u32, extra_places: u8) {
+  if units == 0 { return }
+  places = 10 + Int(extra_places)
+  chance = Chance.of(Nat.from_u64(units), places) else panic("it's below 1")
+  (mantissa, some(exponent)) = chance.rounded_text().cut('e') else panic("it has an exponent")
+  digits = mantissa.replace(".", "").to_int() else panic("these are digits")
+  expect 1000 <= digits <= 9999 and mantissa.find('.') == 1
+
+  // The last digit is worth `step` thousandths of a unit. A half is rounded up.
+  step = Int(10).pow((exponent.to_int() else panic("these are digits")) + places)
+  expect -step < 2 * (digits * step - Int(units) * 1000) <= step
 }
 
 test "rounding keeps four significant digits" {

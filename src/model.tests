@@ -92,3 +92,58 @@ pub fn connected_units(campus: Campus) -> Int {
 
   total
 }
+
+// A chance of up to 24 decimal places, which may be 0, 1 or very near either.
+pub fn random_chance(edit rng: random.Rng) -> Chance {
+  places = rng.below(if rng.below(3) == 0 { 25 } else { 5 })
+  var units = Nat.zero()
+  for _ in 0..rng.below(places + 1) {
+    units = units.mul(Nat.from_u64(10)).add(Nat.from_u64(u64(rng.below(10))))
+  }
+
+  if rng.below(4) == 0 { units = opposite(units, places) }
+  Chance.of(units, places) else panic("it's at most 1")
+}
+
+pub fn with_mixed_chances(edit rng: random.Rng, take campus: Campus) -> Campus {
+  for edit duct in campus.ducts { duct.cut_chance = random_chance(edit rng) }
+  campus
+}
+
+// 1 - units / 10^places, in the same units.
+pub fn opposite(units: Nat, places: Size) -> Nat {
+  Nat.from_u64(10).pow(places).checked_sub(units) else panic("it's at most 1")
+}
+
+// Adds up the chances of the connected combinations, whatever their lengths.
+pub fn connection_chance(campus: Campus) -> Chance {
+  cut = campus.ducts.map(duct => duct.cut_chance.units)
+  intact = campus.ducts.map(duct => opposite(duct.cut_chance.units, duct.cut_chance.places))
+  var total = Nat.zero()
+  for cuts in 0..1 << campus.ducts.size {
+    if not stays_connected(campus, cuts) { continue }
+    var product = Nat.from_u64(1)
+    for index in 0..campus.ducts.size {
+      product = product.mul(if is_cut(cuts, index) { cut[index] } else { intact[index] })
+    }
+
+    total = total.add(product)
+  }
+
+  Chance.of(total, campus.ducts.sum(duct => duct.cut_chance.places)) else panic("it's at most 1")
+}
+
+// Writes units / 10^places a digit at a time, with no trailing zeros.
+pub fn decimal_text(units: Nat, places: Int) -> Text {
+  var rest = copy units, fraction = ""
+  for _ in 0..places {
+    division = rest.div_rem(Nat.from_u64(10)) else panic("ten isn't zero")
+    if not (fraction.is_empty() and division.remainder.is_zero()) {
+      fraction = "{division.remainder}{fraction}"
+    }
+
+    rest = division.quotient
+  }
+
+  if fraction.is_empty() { "{rest}" } else { "{rest}.{fraction}" }
+}

@@ -14,6 +14,12 @@ test "the chance is that of trying every combination" (seed: u64) {
   expect chance.places == campus.ducts.size
 }
 
+test "so it is when the chances have mixed lengths" (seed: u64) {
+  var rng = random.new(seed)
+  campus = model.with_mixed_chances(edit rng, model.random_campus(edit rng))
+  expect chance_of(campus) == model.connection_chance(campus)
+}
+
 test "chances with different numbers of digits combine exactly" {
   map = map_file.parse("""
     keep a c
