@@ -12,15 +12,19 @@ pub fn cut_ducts(campus: Campus, cuts: Int) -> List<Size> {
   file_order(campus).filter(duct => is_cut(cuts, duct))
 }
 
-// Floods the intact ducts from one kept place, and looks whether that reached the others.
 pub fn stays_connected(campus: Campus, cuts: Int) -> Bool {
-  var is_reached = List.filled(campus.places.size, false)
+  survives(campus, List.filled_by(campus.ducts.size, duct => is_cut(cuts, duct)))
+}
+
+// Floods the intact ducts from one kept place, and looks whether that reached the others.
+pub fn survives(campus: Campus, is_lost: [Bool]) -> Bool {
+  var is_reached = List.filled(campus.places.size, false), is_spreading = true
   is_reached[campus.places.find_where(place => place.is_kept) else panic("one is kept")] = true
-  for _ in campus.places {
+  while is_spreading {
+    is_spreading = false
     for index, duct in campus.ducts {
-      if not is_cut(cuts, index) and (is_reached[duct.from] or is_reached[duct.to]) {
-        is_reached[duct.from] = true
-        is_reached[duct.to] = true
+      if not is_lost[index] and is_reached[duct.from] != is_reached[duct.to] {
+        (is_reached[duct.from], is_reached[duct.to], is_spreading) = (true, true, true)
       }
     }
   }
