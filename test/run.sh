@@ -29,5 +29,10 @@ expect_text err "line 3: no keep or place line declares 'c'"
 expect_exit 2 "$PROGRAM" missing
 expect_text err 'no such file or folder'
 
+# A report that couldn't be written mustn't pass for a whole one.
+printf 'keep a b\nduct d a b 1%%\n' > map
+expect_exit 3 sh -c '"$PROGRAM" map > /dev/full'
+expect_text err 'the output is incomplete'
+
 expect_exit 0 "$PROGRAM" --help
 expect_text out usage
