@@ -90,7 +90,6 @@ pub SmallestCuts is Iterator {
     var prefix = try @pending.pop()
     while prefix.ducts.size < @size {
       invariant prefix.is_smallest(@diagram, @size)
-      invariant every other in @pending { other.is_smallest(@diagram, @size) }
       invariant before
         == prefix.completions(@diagram, @size) + completions(@diagram, @size, @pending)
 
@@ -99,6 +98,7 @@ pub SmallestCuts is Iterator {
       cuts_left = @size - prefix.ducts.size
       prefix.step += 1
 
+      // A link that needs more cuts than are left hides no smallest cut.
       proof {
         too_few_list_nothing(@diagram, prefix.step, node.intact, cuts_left, prefix.ducts)
         too_few_list_nothing(

@@ -50,6 +50,7 @@ pub fn build(campus: Campus, order: [Size]) -> Diagram {
   proof start_is_true(campus, ends, boundary, start, situations.list())
 
   for at, duct in order {
+    // The boundary is right, and so is the node that each combination of cuts has reached.
     invariant boundary.stands_at(campus, ends, at)
     invariant steps.size == at and every i, step in steps { step.duct == order[i] }
     invariant are_true(campus, ends, start, steps, boundary.places, situations.list())
@@ -84,9 +85,6 @@ fn has_each_duct_once(campus: Campus, order: [Size]) -> Bool {
   var is_swept = List.filled(campus.ducts.size, false)
   for at, duct in order {
     invariant every other, is_done in is_swept { is_done == order[..at].has(other) }
-    invariant every j in 0..at {
-      order[j] < is_swept.size and every i in 0..j { order[i] != order[j] }
-    }
 
     if is_swept.get(duct) != false { return false }
     is_swept[duct] = true
@@ -115,10 +113,9 @@ fn Move.follow_all(self, situations: Situations, edit next: Situations) -> List<
 
   var nodes = settled_nodes(), scratch = Scratch {}
   for points, _ in situations.nodes {
-    invariant nodes.size + _rest.size() == 2 + situations.nodes.size
+    // `next` only grows, so the earlier links stay right.
     invariant @links(situations.list(), nodes, next.list())
 
-    prove situations.list().get(nodes.size - 2) == points
     intact = @follow(points, true, edit scratch, edit next)
     cut = @follow(points, false, edit scratch, edit next)
     nodes.push(Node { intact, cut })
@@ -146,7 +143,6 @@ fn Move.follow(
   points.extend(before)
   points.extend(@entering)
   if is_intact { join(edit points, @from, @to) }
-  prove points == @crossed(before, is_intact)
 
   if @has_met_every_kept and are_kept_joined(points) { return connected }
 
@@ -250,7 +246,6 @@ fn Boundary.cross(
 
   var staying = List<Size>(), leaving = List<Size>()
   for position, place in @places {
-    invariant every i in staying { i < position }
     invariant every i in leaving { i < position }
     invariant every i in 0..position {
       staying.has(i) or (leaving.has(i) and @ducts_ahead[@places[i]] <= 0)

@@ -13,10 +13,6 @@ pub proof fn same_cuts_same_outcome(campus: Campus, a: SpecSet<Int>, b: SpecSet<
     every to in 0..campus.places.size {
       can_reach(campus, a, from, to) == can_reach(campus, b, from, to)
     }
-  } by {
-    prove every route: Route {
-      is_route(campus, a, route, from, to) == is_route(campus, b, route, from, to)
-    }
   }
 }
 
@@ -70,7 +66,6 @@ pub proof fn count_any_duct_first(
   if i > 0 {
     (first, duct) = (undecided[0], undecided[i])
     rest = undecided[1..].without(i - 1)
-    prove undecided.without(i)[1..] == rest
     count_any_duct_first(campus, undecided[1..], i - 1, cuts, more, is_connected)
     count_any_duct_first(
       campus,

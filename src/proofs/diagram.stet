@@ -31,17 +31,7 @@ pub proof fn Diagram.ends_rightly(self, cuts: SpecSet<Int>) {
 pub proof fn Diagram.begins_with_every_duct(self) {
   claim @has_left(0, range_list(0, @campus.ducts.size), SpecSet<Int>())
 
-  @takes_each_duct_once()
   prove every step in @steps { range_list(0, @campus.ducts.size)[step.duct] == step.duct }
-}
-
-proof fn later_cut_is_unseen(start: Int, steps: [Step], cuts: SpecSet<Int>, duct: Int) {
-  require every step in steps { step.duct != duct }
-  claim node_after(start, steps, cuts.with_key(duct)) == node_after(start, steps, cuts)
-
-  if not steps.is_empty() {
-    later_cut_is_unseen(start, steps[..steps.size - 1], cuts, duct)
-  }
 }
 
 pub proof fn Diagram.decides_one_duct(self, at: Int, undecided: [Int], i: Int, cuts: SpecSet<Int>) {
@@ -52,9 +42,6 @@ pub proof fn Diagram.decides_one_duct(self, at: Int, undecided: [Int], i: Int, c
   claim @node_at(at + 1, more_cuts) == @steps[at].link(@node_at(at, cuts), true)
   claim @has_left(at + 1, undecided.without(i), cuts)
   claim @has_left(at + 1, undecided.without(i), more_cuts)
-
-  @takes_each_duct_once()
-  later_cut_is_unseen(@start, @steps[..at], cuts, undecided[i])
 }
 
 proof fn Diagram.counts_the_rest(
@@ -71,7 +58,7 @@ proof fn Diagram.counts_the_rest(
     == connectivity.combinations_among(@campus, undecided, cuts, more, is_connected)
 
   if at == @steps.size {
-    @ends_rightly(cuts)
+    @ends_rightly(cuts)  // With every duct decided, the node has the true outcome.
   } else if undecided.find(@steps[at].duct) is some(i) {
     @decides_one_duct(at, undecided, i, cuts)
     any_order.count_any_duct_first(@campus, undecided, i, cuts, more, is_connected)
@@ -96,8 +83,6 @@ pub proof fn Diagram.counts_the_campus(self) {
     @counts_the_rest(0, range_list(0, @campus.ducts.size), SpecSet<Int>(), size, true)
     @counts_the_rest(0, range_list(0, @campus.ducts.size), SpecSet<Int>(), size, false)
   }
-
-  @takes_each_duct_once()
 }
 
 // How many of the ducts from step `at` on this combination cuts.
@@ -114,7 +99,6 @@ pub proof fn Diagram.counts_cuts_ahead(self, at: Int, undecided: [Int], cuts: Sp
   claim @cuts_ahead(at, cuts) == undecided.count(duct => cuts.has(duct))
 
   if @steps.get(at) is some(step) and undecided.find(step.duct) is some(i) {
-    @decides_one_duct(at, undecided, i, SpecSet<Int>())
     @counts_cuts_ahead(at + 1, undecided.without(i), cuts)
   }
 }

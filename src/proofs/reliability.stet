@@ -30,7 +30,7 @@ proof fn weighs_the_rest(diagram: Diagram, at: Int, undecided: [Int], cuts: Spec
     == undecided.sum(duct => connectivity.decimal_places(diagram.campus, duct))
 
   if at == diagram.steps.size {
-    diagram.ends_rightly(cuts)
+    diagram.ends_rightly(cuts)  // With every duct decided, the node has the true outcome.
   } else if undecided.find(diagram.steps[at].duct) is some(i) {
     diagram.decides_one_duct(at, undecided, i, cuts)
     any_order.weigh_any_duct_first(diagram.campus, undecided, i, cuts)

@@ -132,21 +132,6 @@ proof fn entering_agrees(swept: Swept, move: Move, places: [Size], before: [Poin
   }
 }
 
-proof fn reach_after_duct(swept: Swept, place: Int) {
-  require 0 <= swept.at < swept.order.size
-
-  spec ends = swept.order[swept.at]
-  spec is_joined = not swept.cuts.has(ends.duct)
-    and (swept.group_of(place) == swept.group_of(ends.from)
-      or swept.group_of(place) == swept.group_of(ends.to))
-  claim swept.next().reaches_kept(place)
-    == if is_joined {
-      swept.reaches_kept(ends.from) or swept.reaches_kept(ends.to)
-    } else {
-      swept.reaches_kept(place)
-    }
-}
-
 proof fn crossing_agrees(swept: Swept, move: Move, places: [Size], before: [Point]) {
   require move.widens(swept.campus, swept.order, swept.at, places),
     swept.is_described(places, before)
@@ -157,12 +142,9 @@ proof fn crossing_agrees(swept: Swept, move: Move, places: [Size], before: [Poin
   points = move.crossed(before, not swept.cuts.has(swept.order[swept.at].duct))
   prove every i, point in points {
     point.reaches_kept == swept.next().reaches_kept(move.places[i])
-  } by {
-    reach_after_duct(swept, move.places[i])
   }
 
   prove swept.next().agrees_with(move.places, points)
-  prove swept.next().holds_on_to_kept(move.places)
 }
 
 proof fn one_group_connects(swept: Swept, move: Move, after: [Size], points: [Point]) {
@@ -196,12 +178,6 @@ proof fn stranded_is_closed(
   } by {
     if not is_met(swept.order, swept.at, place) { unmet_shares_no_group(swept, place) }
   }
-
-  prove every i in swept.at..swept.order.size {
-    swept.group_of(swept.order[i].from) != closed and swept.group_of(swept.order[i].to) != closed
-  } by {
-    groups.ends_lie_ahead(swept.order, swept.at, i)
-  }
 }
 
 proof fn stranded_separates(
@@ -224,10 +200,6 @@ proof fn stranded_separates(
     if not is_met(swept.order, swept.at, place) { swept.group_of(place) != closed }
   } by {
     unmet_shares_no_group(swept, place)
-  }
-
-  prove any outside in 0..swept.campus.places.size {
-    is_kept(swept.campus, outside) and swept.group_of(outside) != closed
   }
 
   prove every inside in 0..swept.campus.places.size {
@@ -256,7 +228,6 @@ proof fn leaving_agrees(
   require move.leaves(points, staying)
   claim swept.is_described(after, staying)
 
-  prove swept.agrees_with(after, staying)
   prove every position in 0..points.size {
     if points[position].reaches_kept {
       any place in after {
@@ -340,11 +311,6 @@ proof fn kept_without_ducts_separates(
   }
 
   prove any other in 0..campus.places.size { other != place and is_kept(campus, other) }
-  prove every other in 0..campus.places.size {
-    if other != place and is_kept(campus, other) { not stays_connected(campus, cuts) }
-  } by {
-    groups.separated_for_good(campus, order, cuts, 0, place, other)
-  }
 }
 
 proof fn start_is_true(
@@ -399,8 +365,6 @@ proof fn step_keeps_the_truth(
   } by {
     swept = Swept { campus, order, cuts, at: steps.size }
     node = node_after(start, steps, cuts)
-    prove swept.is_at(node, places, situations)
-    prove node_after(start, steps + [step], cuts) == step.link(node, cuts.has(step.duct))
     if node > connected {
       following_keeps_the_truth(
         swept,

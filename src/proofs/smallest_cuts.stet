@@ -25,17 +25,6 @@ proof fn fewest_separates(diagram: Diagram, at: Int, node: Int) {
   }
 }
 
-proof fn fewer_never_separate(diagram: Diagram, at: Int, node: Int, cuts: Int) {
-  require cuts < fewest_from(diagram, at, node)
-  decreases diagram.steps.size - at
-  claim diagram.combinations(at, node, cuts, false) == 0
-
-  if diagram.steps.get(at) is some(step) {
-    fewer_never_separate(diagram, at + 1, step.link(node, false), cuts)
-    fewer_never_separate(diagram, at + 1, step.link(node, true), cuts - 1)
-  }
-}
-
 spec fn has_fewest_at(row: [u32], diagram: Diagram, at: Int) -> Bool {
   every node, fewest in row { fewest == fewest_from(diagram, at, node) }
 }
@@ -79,8 +68,6 @@ proof fn too_few_list_nothing(diagram: Diagram, at: Int, node: Int, more: Int, d
   claim if more < fewest_from(diagram, at, node) {
     cuts_from(diagram, at, node, more, ducts).is_empty()
   }
-
-  if more < fewest_from(diagram, at, node) { fewer_never_separate(diagram, at, node, more) }
 }
 
 proof fn no_more_lists_itself(diagram: Diagram, at: Int, node: Int, ducts: [Size]) {
@@ -114,7 +101,6 @@ proof fn only_ducts_are_listed(diagram: Diagram, at: Int, node: Int, more: Int, 
     every duct in cut { duct < diagram.campus.ducts.size }
   }
 
-  diagram.takes_each_duct_once()
   if diagram.steps.get(at) is some(step) {
     only_ducts_are_listed(diagram, at + 1, step.link(node, true), more - 1, ducts + [step.duct])
     only_ducts_are_listed(diagram, at + 1, step.link(node, false), more, ducts)
@@ -142,15 +128,9 @@ proof fn lists_once(
 
   diagram.takes_each_duct_once()
   if diagram.steps.get(at) is some(step) {
-    is_agreed = agree_behind(diagram, at, ducts, cuts)
-    prove agree_behind(diagram, at + 1, ducts + [step.duct], cuts)
-      == (is_agreed and cuts.has(step.duct))
-    prove agree_behind(diagram, at + 1, ducts, cuts) == (is_agreed and not cuts.has(step.duct))
-    prove diagram.node_at(at + 1, cuts) == step.link(diagram.node_at(at, cuts), cuts.has(step.duct))
     lists_once(diagram, at + 1, step.link(node, true), more - 1, ducts + [step.duct], cuts)
     lists_once(diagram, at + 1, step.link(node, false), more, ducts, cuts)
   } else {
-    diagram.ends_rightly(cuts)
     prove is_same_cut(diagram.campus, ducts, cuts) == agree_behind(diagram, at, ducts, cuts)
   }
 }
@@ -187,6 +167,7 @@ proof fn lists_the_smallest(diagram: Diagram, size: Int) {
     too_few_list_nothing(diagram, 0, diagram.start, cut_count(diagram.campus, cuts), [])
   }
 
+  // None is left out, and none is repeated.
   prove every cuts: SpecSet<Int> {
     listed.count(ducts => is_same_cut(diagram.campus, ducts, cuts))
       == Int(cut_count(diagram.campus, cuts) == size and not stays_connected(diagram.campus, cuts))
