@@ -56,6 +56,18 @@ test "--max-cuts says how many cuts it left out" with scenarios {
   })
 }
 
+test "whatever --max-cuts is, the listed and unlisted cuts make up the total" with scenarios {
+  // Any two ducts separate a ring of five halls.
+  var ring = ""
+  for i in 0..5 { ring.add("keep p{i}\nduct d{i} p{i} p{(i + 1) % 5} 1%\n") }
+  with_tool(() => {
+    limit = each(0..10)
+    stdout = run_command("- --max-cuts {limit}", input: ring).stdout
+    expect stdout.lines().count(line => line.starts_with("  d")) == limit
+    expect stdout.ends_with("  ({10 - limit} not listed, because of --max-cuts)\n")
+  })
+}
+
 test "places that are already apart need no cut" with scenarios {
   with_tool(() => {
     result = run_command("-", input: each("keep a b", "{chain}keep island"))
