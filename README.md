@@ -78,19 +78,28 @@ The command sweeps through the ducts, and tracks only which points on the bounda
 
 ## What's proved and what's tested
 
-The sweep decides, for every combination of cuts, whether the kept places stay connected. **That it takes each duct once and decides rightly is only tested:** against a plain search of every combination on small maps, and against known answers on grids of up to 180 ducts.
-
-Taking the sweep's decisions as given, these are proved for every run that finishes:
-- Each count is exactly the number of connected or separated combinations with that many cuts.
-- For each number of cuts, the connected and separated cases sum to the number of ways to choose those ducts.
+**Proved,** for every map and every run that finishes:
+- The sweep takes each duct once. It counts a combination of cuts as connected exactly when each kept place has a route of uncut ducts to every other.
+- Each count is exactly the number of connected or separated combinations of the map's ducts with that many cuts. The two sum to the number of ways to choose those ducts.
 - The connection chance is the exact sum of the chances of the connected combinations.
-- Some combination of the size given for the smallest cuts separates the places, and no smaller one does.
-- Every proposed trench is in the ranking once. The recommended one is affordable and improves the chance, and no other affordable one improves it more. None is recommended only if no affordable one helps.
+- Each smallest cut that's found separates the kept places, and no fewer ducts would. Every such cut is found exactly once, and the total is how many there are.
+- Every proposed trench is in the ranking once, with the exact chance of the map with that trench dug. Its improvement is exactly that chance minus today's.
+- The recommended trench is affordable and improves the chance, and no other affordable one improves it more. None is recommended only if no affordable one helps.
 
-These are only tested too: which ducts are listed in the smallest cuts, adding a trench to the map for its own sweep, the order of the ranking and its tie-breaks, the subtraction that gives each printed improvement, reading the map and the options, and printing the report.
+The proofs begin with the map and the budget as they've been read, and end where these answers are handed to the code that prints them. They rely on the claims of Stet's own libraries, including its big numbers. They don't say that a run finishes, or how much time and memory it takes.
 
-Checked on every run: the sweep settles every combination, no chance is above 1, and no trench lowers the chance.
+**Checked on every run,** which stops if one fails: the order chosen for the sweep has each duct once, the sweep settles every combination, no chance is above 1, and no trench lowers the chance. The first proof above rests on the first two checks. That they pass is only tested.
+
+**Only tested:**
+- Reading the map and the options, refusing mistakes, and which budget applies.
+- The order of the ranking, its shared ranks and its tie-breaks, including which of two equally good trenches is recommended.
+- Printing: the digits, the rounding, the names, which figure goes where, and cutting the list short for `--max-cuts`.
+- That the order of the sweep keeps the boundary narrow.
+
+The tests compare the whole report with a plain search of every combination, on small drawn maps with chances of up to 24 digits. On drawn maps of about 30 to 100 places with few kept, they check sampled verdicts and cuts by flooding the ducts, and the exact chance by reducing the map to a small one. A script checks known answers on grids of up to 180 ducts and a ring of 1,000.
 
 ## The code
 
 src/sweep.stet builds the decision diagram of src/diagram.stet, in the order that src/ordering.stet chooses. The modules counts, reliability and smallest_cuts read their answers from it, and trenches builds one for each proposal. src/model.tests is the plain search that the tests compare with. NOTES.md has the rules, and the decisions made where the spec is silent.
+
+To review what's proved, start with src/connectivity.stet, which defines routes, counts and the chance without any sweep, and then read the claims on `print_report` in src/main.stet. The lemmas are in src/proofs/.
