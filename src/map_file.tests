@@ -54,6 +54,13 @@ test "a mistake is refused with its line number" {
     == "the line has a control character"
 }
 
+test "a # inside a word is refused, and doesn't hide the rest of its line" {
+  expect refusal(
+    each("keep gate#1 gate#2", "duct d3 vault Cúirt 0.5#%", "trench t2 vault Cúirt 0 48#000")
+  ) == "a word can't have a #, and a comment needs a space before it"
+  expect refusal(each("#keep", "place shed #1 hall#2", "place shed\t## old")) == "accepted"
+}
+
 test "a byte that isn't UTF-8 is refused with its line number" {
   // This is "Cúirt" as an editor saves it in Latin-1.
   latin_1 = concat([sample, "\nplace C", [0xfa], "irt\nplace shed\n"])
