@@ -82,3 +82,52 @@ test "a damaged map is refused, or its ducts join places that exist" (at: u16, n
     expect duct.from != duct.to and max(duct.from, duct.to) < map.campus.places.size
   }
 }
+
+// Each line is spelled just as `written` spells it.
+const plain = """
+  keep a b annex gate
+  place shed vault
+  duct west a b 0.25
+  trench east b a 0.125 48000.50
+  budget 50000.25
+  """
+
+fn written(map: MapFile) -> Text {
+  places = map.campus.places
+  var lines: List<Text> = [
+    "keep {places.filter(place => place.is_kept).map(place => place.name).join(" ")}",
+    "place {places.filter(place => not place.is_kept).map(place => place.name).join(" ")}",
+  ]
+  for duct in map.campus.ducts { lines.push("duct {written_duct(places, duct)}") }
+  for trench in map.trenches {
+    lines.push("trench {written_duct(places, trench.duct)} {trench.cost}")
+  }
+
+  if map.budget is some(budget) { lines.push("budget {budget}") }
+  lines.join("\n")
+}
+
+fn written_duct(places: [Place], duct: Duct) -> Text {
+  "{duct.name} {places[duct.from].name} {places[duct.to].name} {duct.cut_chance.exact_text()}"
+}
+
+test "whatever is typed into a word, the map is refused at that line or read in full" {
+  expect written(parse(plain)) == plain
+
+  // A digit, a point or a percent sign could make another figure, which is spelled differently.
+  for mark in u8('!')..=u8('~') {
+    if mark is '0'..='9' | '.' | '%' { continue }
+    for at in 1..=plain.size {
+      if plain[at - 1].is_space() { continue }
+      text = "{plain[..at]}{Char(mark)}{plain[at..]}"
+      map = parse(text) catch mistake {
+        // A place that's renamed is missed by the first duct that names it.
+        expect mistake.line_number == plain[..at].count("\n") + 1
+          or mistake.message.starts_with("no keep or place line declares")
+        continue
+      }
+
+      expect written(map) == text
+    }
+  }
+}
