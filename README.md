@@ -51,7 +51,7 @@ It exits with 1 for a mistake in the map, 2 for a wrong command line or a file t
 
 ## The map
 
-A map is UTF-8 text. Its lines may come in any order, and `#` begins a comment. A name is one word.
+A map is UTF-8 text. Its lines may come in any order, and a `#` at the start of a line or after a space begins a comment. A name is one word, with no `#` in it.
 
 | Line | Meaning |
 |-|-|

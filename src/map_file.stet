@@ -53,17 +53,28 @@ pub fn parse(text: Str) -> MapFile {
 fn split_lines(text: Str) -> List<Line> {
   var lines = List<Line>()
   for index, content in text.lines() {
-    line = Line { number: index + 1, words: content.cut('#').0.words().map(word => copy word) }
+    line = Line { number: index + 1, words: words_before_comment(content) }
 
     // Names are printed as they are, and a stray carriage return could hide a line in a comment.
     if content.char_list().any(c => c != '\t' and c.is_unsafe_to_print()) {
       fail line.mistake("the line has a control character")
     }
 
+    // "gate#2" could be a name, or "gate" and a comment.
+    if line.words.any(word => word.has('#')) {
+      fail line.mistake("a word can't have a #, and a comment needs a space before it")
+    }
+
     if not line.words.is_empty() { lines.push(line) }
   }
 
   lines
+}
+
+fn words_before_comment(content: Str) -> List<Text> {
+  words = content.words().list()
+  comment_start = words.find_where(word => word.starts_with("#")) else words.size
+  words[..comment_start].map(word => copy word)
 }
 
 type Reader {
