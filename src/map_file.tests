@@ -61,6 +61,17 @@ test "a # inside a word is refused, and doesn't hide the rest of its line" {
   expect refusal(each("#keep", "place shed #1 hall#2", "place shed\t## old")) == "accepted"
 }
 
+test "a character that can't be seen is never a place or a part of a name" {
+  // A no-break space looks like a space, and a zero-width space like nothing.
+  keep = each("keep a b \u{a0}", "keep a\u{a0}b\u{a0}# halls")
+  map = parse("{keep}\nduct d a b 1%")
+  expect map.campus.places.map(place => place.name) == ["a", "b"]
+  expect refusal("duct north\u{a0}drive vault Cúirt 0") == "expected: duct NAME FROM TO CHANCE"
+  expect refusal(each("keep shed \u{200b}", "duct d1\u{200b} vault Cúirt 0"))
+    == "the line has an invisible character, U+200B"
+  expect refusal(each("place shed # \u{200b}", "place Cu\u{301}irt-2 倉庫")) == "accepted"
+}
+
 test "a byte that isn't UTF-8 is refused with its line number" {
   // This is "Cúirt" as an editor saves it in Latin-1.
   latin_1 = concat([sample, "\nplace C", [0xfa], "irt\nplace shed\n"])
