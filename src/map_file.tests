@@ -1,3 +1,5 @@
+import unicode
+
 const sample = """
   # Two halls and a vault.
   duct d1 hall-a vault 0.4%  # a place may be declared later
@@ -139,6 +141,36 @@ test "whatever is typed into a word, the map is refused at that line or read in 
       }
 
       expect written(map) == text
+    }
+  }
+}
+
+// What a character looks like in an editor, if it leaves no mark of its own.
+fn blank_look(c: Char) -> Str? {
+  match unicode.category(c) {
+    :space_separator => " "
+    :line_separator | :paragraph_separator => "\n"
+    :control => if c == '\n' { "\n" } else if c == '\t' { " " } else { "" }
+    :format => ""
+    :unassigned => none
+    else => if unicode.is_default_ignorable(c) { "" } else { none }
+  }
+}
+
+fn reading(text: Str) -> Text? {
+  map = parse(text) catch _ { return none }
+  written(map)
+}
+
+test "any space is read as a space, and any other blank is refused or read as it looks" {
+  set_time_limit(120s)
+  for code in 0..=0x10ffff {
+    c = Char.of(u32(code)) else continue
+    look = blank_look(c) else continue
+    for at in 0..=plain.size {
+      found = reading("{plain[..at]}{c}{plain[at..]}")
+      if found is none and look != " " { continue }
+      expect (code.hex(4), found) == (code.hex(4), reading("{plain[..at]}{look}{plain[at..]}"))
     }
   }
 }
