@@ -1,4 +1,5 @@
 // Reads the planner's map. README.md describes the format.
+import unicode
 import ./campus { Campus, Duct, Euros, Place, Trench, parse_euros }
 import ./chance { Chance }
 
@@ -60,11 +61,7 @@ fn split_lines(text: Str) -> List<Line> {
       fail line.mistake("the line has a control character")
     }
 
-    // "gate#2" could be a name, or "gate" and a comment.
-    if line.words.any(word => word.has('#')) {
-      fail line.mistake("a word can't have a #, and a comment needs a space before it")
-    }
-
+    for word in line.words { check_word(line, word) }
     if not line.words.is_empty() { lines.push(line) }
   }
 
@@ -72,9 +69,23 @@ fn split_lines(text: Str) -> List<Line> {
 }
 
 fn words_before_comment(content: Str) -> List<Text> {
-  words = content.words().list()
+  words = unicode.words(content)
   comment_start = words.find_where(word => word.starts_with("#")) else words.size
   words[..comment_start].map(word => copy word)
+}
+
+// Refuses a word that may not be what the planner took it for.
+fn check_word(line: Line, word: Str) {
+  // "gate#2" could be a name, or "gate" and a comment.
+  if word.has('#') {
+    fail line.mistake("a word can't have a #, and a comment needs a space before it")
+  }
+
+  for c in word.chars {
+    if unicode.category(c) == :format or unicode.is_default_ignorable(c) {
+      fail line.mistake("the line has an invisible character, U+{Int(c).hex(4).upper_ascii()}")
+    }
+  }
 }
 
 type Reader {
