@@ -138,6 +138,23 @@ test "a densely meshed map gets a warning as well as its report" with scenarios 
   })
 }
 
+test "a trench that widens the boundary to 11 points gets the warning too" with scenarios {
+  // Twelve places are each joined to every other, but for one pair.
+  var input = "keep island\n"
+  for a in 0..12 {
+    input.add("keep p{a}\n")
+    for b in 0..a {
+      if a > 1 { input.add("duct d{a}-{b} p{a} p{b} 1%\n") }
+    }
+  }
+
+  with_tool(() => {
+    expect run_command("-", input: input).stderr == ""
+    expect run_command("-", input: "{input}trench last-pair p0 p1 1% 500").stderr
+      .starts_with("fibercuts: the sweep has to track 11 boundary points")
+  })
+}
+
 fn refused(exit_code: u8, message: Str) -> CommandResult {
   CommandResult { exit_code, stderr: "fibercuts: {message}\n" }
 }
