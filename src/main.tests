@@ -155,6 +155,30 @@ test "a trench that widens the boundary to 11 points gets the warning too" with 
   })
 }
 
+test "the warning is that of the widest map that's swept" (seed: u64) with scenarios {
+  set_time_limit(120s)
+  var rng = random.new(seed), pairs = List<Text>(), today = "keep island\n"
+  for a in 0..rng.between(12, 13) {
+    today.add("keep p{a}\n")
+    for b in 0..a { pairs.push("{a}-{b} p{a} p{b} 1%") }
+  }
+
+  // A few pairs have a trench in place of their duct, so the widths lie around 11.
+  rng.shuffle(edit pairs)
+  proposed = pairs.split_off(pairs.size - rng.between(1, 3))
+  for pair in pairs { today.add("duct {pair}\n") }
+  with_tool(() => {
+    var warnings: List<Text> = [run_command("-", input: today).stderr], input = copy today
+    for pair in proposed {
+      warnings.push(run_command("-", input: "{today}duct {pair}").stderr)
+      input.add("trench {pair} 500\n")
+    }
+
+    // The warnings differ only in a number of two digits, so the widest sorts last.
+    expect run_command("-", input: input).stderr == warnings.max()
+  })
+}
+
 fn refused(exit_code: u8, message: Str) -> CommandResult {
   CommandResult { exit_code, stderr: "fibercuts: {message}\n" }
 }
