@@ -65,7 +65,7 @@ Ducts are cut independently of each other, and all the fibers in one fail togeth
 
 ## How large a map can be
 
-The command sweeps through the ducts, and tracks only which points on the boundary of the swept part are still joined. So its cost depends mostly on how densely the map is meshed. There's no fixed limit, but it warns when the boundary reaches 11 points, since each one more takes several times the time and memory. Each trench adds a sweep. On four cores:
+The command sweeps through the ducts, and tracks only which points on the boundary of the swept part are still joined. So its cost depends mostly on how densely the map is meshed. There's no fixed limit, but it warns when the boundary reaches 11 points, on today's map or with any one trench, since each one more takes several times the time and memory. Each trench adds a sweep. On four cores:
 
 | Map | Ducts | Trenches | Time | Memory |
 |-|-:|-:|-:|-:|

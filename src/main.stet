@@ -64,9 +64,10 @@ fn print_report(map: MapFile, options: Options, print: fn([u8]) fails io.Error) 
 
   print(report.summary(map.campus))
   order = ordering.choose(map.campus)
-  if order.width >= costly_width {
+  width = max(order.width, trenches.greatest_width(map.campus, map.trenches))
+  if width >= costly_width {
     Log.line(
-      "fibercuts: the sweep has to track {order.width} boundary points at once, which may take a lot of time and memory"
+      "fibercuts: the sweep has to track {width} boundary points at once, which may take a lot of time and memory"
     )
   }
 
