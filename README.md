@@ -84,6 +84,7 @@ The command sweeps through the ducts, and tracks only which points on the bounda
 - The connection chance is the exact sum of the chances of the connected combinations.
 - Each smallest cut that's found separates the kept places, and no fewer ducts would. Every such cut is found exactly once, and the total is how many there are.
 - Every proposed trench is in the ranking once, with the exact chance of the map with that trench dug. Its improvement is exactly that chance minus today's.
+- The ranking has the greatest improvement first, and of two equal ones the cheaper.
 - The recommended trench is affordable and improves the chance, and no other affordable one improves it more. None is recommended only if no affordable one helps.
 
 The proofs begin with the map and the budget as they've been read, and end where these answers are handed to the code that prints them. They rely on the claims of Stet's own libraries, including its big numbers. They don't say that a run finishes, or how much time and memory it takes.
@@ -92,7 +93,7 @@ The proofs begin with the map and the budget as they've been read, and end where
 
 **Only tested:**
 - Reading the map and the options, refusing mistakes, and which budget applies.
-- The order of the ranking, its shared ranks and its tie-breaks, including which of two equally good trenches is recommended.
+- The rank numbers, the order of trenches that tie on both improvement and cost, and which of two equally good trenches is recommended.
 - Printing: the digits, the rounding, the names, which figure goes where, and cutting the list short for `--max-cuts`.
 - That the order of the sweep keeps the boundary narrow.
 

@@ -46,6 +46,7 @@ fn print_report(map: MapFile, options: Options, print: fn([u8]) fails io.Error) 
   claim before report.trench_table(ranking, today, budget) {
     is_connection_chance(map.campus, today)
       and trenches.are_appraised(map.campus, map.trenches, ranking)
+      and trenches.is_ranked(ranking)
       and budget == budget_in_force(map, options)
   }
 

@@ -209,7 +209,7 @@ test "a reader that goes away ends the tool with 141" with scenarios {
 }
 
 // The rest of this file compares the whole report with the model's. No proof covers reading a map,
-// the order of the ranking, or printing.
+// the last tie-breaks, or printing.
 
 // Some trenches repeat an earlier one, and there are few costs, so ties are common.
 fn random_map(edit rng: random.Rng) -> MapFile {

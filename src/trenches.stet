@@ -1,7 +1,7 @@
 // Ranks the proposed trenches, and recommends one. Each is judged alone against today's campus.
 import parallel
 import ./campus { Campus, Duct, Euros, Trench }
-import ./chance { Chance, exceeds, is_difference }
+import ./chance { Chance, exceeds, exceeds_is_an_order, is_difference }
 import ./connectivity { is_connection_chance }
 import ./ordering
 import ./reliability
@@ -28,6 +28,19 @@ spec fn is_true_of(campus: Campus, appraisal: Appraisal) -> Bool {
   }
 }
 
+// No trench comes after one that it should precede.
+pub spec fn is_ranked(ranking: [Appraisal]) -> Bool {
+  every later in 0..ranking.size {
+    every earlier in 0..later { not is_preferred(ranking[later], ranking[earlier]) }
+  }
+}
+
+// The first helps more than the second, or just as much for less money.
+spec fn is_preferred(a: Appraisal, b: Appraisal) -> Bool {
+  exceeds(a.connection, b.connection)
+    or (not exceeds(b.connection, a.connection) and a.trench.cost < b.trench.cost)
+}
+
 // The choice is affordable and helps, and no affordable trench helps more. Nothing is chosen only
 // if no affordable trench helps.
 pub spec fn is_sound(choice: Size?, all: [Appraisal], today: Chance, budget: Euros?) -> Bool {
@@ -51,11 +64,11 @@ spec fn is_none_better(chance: Chance, all: [Appraisal], budget: Euros?) -> Bool
 pub fn advise(campus: Campus, today: Chance, trenches: [Trench], budget: Euros?) -> Advice {
   proved require is_connection_chance(campus, today)
   claim are_appraised(campus, trenches, result.ranking)
+  claim is_ranked(result.ranking)
   claim is_sound(result.recommended, result.ranking, today, budget)
 
-  var ranking = parallel.map(trenches, trench => appraise(campus, trench))
-  spec unranked = ranking
-  rank(edit ranking)
+  unranked = parallel.map(trenches, trench => appraise(campus, trench))
+  ranking = rank(unranked)
 
   // These steps spare the prover a long search.
   proof {
@@ -85,11 +98,52 @@ pub fn greatest_width(campus: Campus, trenches: [Trench]) -> Int {
 }
 
 // Of two that improve the chance equally, the cheaper comes first, and then the earlier in the map.
-fn rank(edit appraisals: [Appraisal]) {
-  appraisals.sort_with((a, b) => {
-    a.connection.is_above(b.connection)
-      or (not b.connection.is_above(a.connection) and a.trench.cost < b.trench.cost)
-  })
+// std's sorts only promise an order if comparing can't panic, which big numbers can't be shown to.
+fn rank(appraisals: [Appraisal]) -> List<Appraisal> {
+  claim is_permutation(result, appraisals) and is_ranked(result)
+
+  var ranking = List<Appraisal>()
+  for done, appraisal in appraisals {
+    invariant is_permutation(ranking, appraisals[..done]) and is_ranked(ranking)
+
+    at = ranking.partition_point(other => not comes_before(appraisal, other))
+    proof fits_between(ranking, at, appraisal)
+    ranking.insert(at, appraisal)
+  }
+
+  ranking
+}
+
+fn comes_before(a: Appraisal, b: Appraisal) -> Bool {
+  claim result == is_preferred(a, b)
+
+  a.connection.is_above(b.connection)
+    or (not b.connection.is_above(a.connection) and a.trench.cost < b.trench.cost)
+}
+
+// A trench that's in order with its two neighbors is in order with all the rest.
+proof fn fits_between(ranking: [Appraisal], at: Int, added: Appraisal) {
+  require is_ranked(ranking), 0 <= at <= ranking.size
+  require at == 0 or not is_preferred(added, ranking[at - 1])
+  require at == ranking.size or is_preferred(added, ranking[at])
+  claim every i in 0..at { not is_preferred(added, ranking[i]) } by {
+    preference_is_an_order(added, ranking[at - 1], ranking[i])
+  }
+
+  claim every i in at..ranking.size { not is_preferred(ranking[i], added) } by {
+    preference_is_an_order(ranking[i], ranking[at], added)
+  }
+}
+
+proof fn preference_is_an_order(a: Appraisal, b: Appraisal, c: Appraisal) {
+  claim if is_preferred(a, c) { is_preferred(a, b) or is_preferred(b, c) }
+
+  exceeds_is_an_order(a.connection, b.connection, c.connection)
+  exceeds_is_an_order(b.connection, c.connection, a.connection)
+  exceeds_is_an_order(c.connection, a.connection, b.connection)
+  exceeds_is_an_order(b.connection, a.connection, c.connection)
+  exceeds_is_an_order(a.connection, c.connection, b.connection)
+  exceeds_is_an_order(c.connection, b.connection, a.connection)
 }
 
 // Without a budget, nothing is affordable.
