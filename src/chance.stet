@@ -11,25 +11,6 @@ pub spec fn exceeds(a: Chance, b: Chance) -> Bool {
   a.units.value() * power(10, b.places) > b.units.value() * power(10, a.places)
 }
 
-// If a exceeds c, then any b is below a or above c. So chances can be sorted.
-pub proof fn exceeds_is_an_order(a: Chance, b: Chance, c: Chance) {
-  claim if exceeds(a, c) { exceeds(a, b) or exceeds(b, c) }
-
-  fractions_are_ordered(
-    a.units.value(),
-    power(10, a.places),
-    b.units.value(),
-    power(10, b.places),
-    c.units.value(),
-    power(10, c.places),
-  )
-}
-
-proof fn fractions_are_ordered(a: Int, a_whole: Int, b: Int, b_whole: Int, c: Int, c_whole: Int) {
-  require a_whole > 0, b_whole > 0, c_whole > 0
-  claim if a * b_whole <= b * a_whole and b * c_whole <= c * b_whole { a * c_whole <= c * a_whole }
-}
-
 // Says that difference = a - b, once both are written to the same number of places.
 pub spec fn is_difference(difference: Chance, a: Chance, b: Chance) -> Bool {
   difference.places == max(a.places, b.places)

@@ -1,7 +1,7 @@
 // Ranks the proposed trenches, and recommends one. Each is judged alone against today's campus.
 import parallel
 import ./campus { Campus, Duct, Euros, Trench }
-import ./chance { Chance, exceeds, exceeds_is_an_order, is_difference }
+import ./chance { Chance, exceeds, is_difference }
 import ./connectivity { is_connection_chance }
 import ./ordering
 import ./reliability
@@ -126,24 +126,8 @@ proof fn fits_between(ranking: [Appraisal], at: Int, added: Appraisal) {
   require is_ranked(ranking), 0 <= at <= ranking.size
   require at == 0 or not is_preferred(added, ranking[at - 1])
   require at == ranking.size or is_preferred(added, ranking[at])
-  claim every i in 0..at { not is_preferred(added, ranking[i]) } by {
-    preference_is_an_order(added, ranking[at - 1], ranking[i])
-  }
-
-  claim every i in at..ranking.size { not is_preferred(ranking[i], added) } by {
-    preference_is_an_order(ranking[i], ranking[at], added)
-  }
-}
-
-proof fn preference_is_an_order(a: Appraisal, b: Appraisal, c: Appraisal) {
-  claim if is_preferred(a, c) { is_preferred(a, b) or is_preferred(b, c) }
-
-  exceeds_is_an_order(a.connection, b.connection, c.connection)
-  exceeds_is_an_order(b.connection, c.connection, a.connection)
-  exceeds_is_an_order(c.connection, a.connection, b.connection)
-  exceeds_is_an_order(b.connection, a.connection, c.connection)
-  exceeds_is_an_order(a.connection, c.connection, b.connection)
-  exceeds_is_an_order(c.connection, b.connection, a.connection)
+  claim every i in 0..at { not is_preferred(added, ranking[i]) }
+  claim every i in at..ranking.size { not is_preferred(ranking[i], added) }
 }
 
 // Without a budget, nothing is affordable.
