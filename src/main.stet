@@ -36,7 +36,8 @@ fn read_map(source: cli.FileOrDash) -> MapFile {
 }
 
 fn budget_in_force(map: MapFile, options: Options) -> Euros? {
-  if options.budget is some(text) { parse_euros(text) } else { map.budget }
+  text = options.budget else return map.budget
+  parse_euros(text) else panic("a Budget is an amount")
 }
 
 fn print_report(map: MapFile, options: Options, print: fn([u8]) fails io.Error) {
