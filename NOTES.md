@@ -5,6 +5,7 @@
 - **Is the budget for one trench or for several?** The spec speaks of "the best proposed trench", so each is judged alone against today's map, and one is recommended, even if the budget would buy two.
 - **What if no affordable trench improves the chance at all?** Then none is recommended, since it would cost money for nothing.
 - **Does "smallest separating cuts" mean the fewest ducts?** It's taken to. A larger cut is counted in the table but isn't listed, even if none of its ducts could be spared.
+- **How large is the largest map?** The spec gives no size, so none is refused. The warning goes by the boundary's width alone, so a long mesh can take gigabytes without one. If such maps are real, it could go by an estimate of the whole cost.
 
 ## Rules that must always hold
 1. A combination of cuts counts as connected exactly when every place that I asked to keep can still reach the others. A cut duct carries nothing: all its fibers fail together.

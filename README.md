@@ -47,7 +47,7 @@ Give it a map of the ducts, each one's chance of being cut, and the places that 
       south-drive substation
       south-drive canal-bank
 
-It exits with 1 for a mistake in the map, 2 for a wrong command line or a file that can't be read, and 3 if output was lost.
+It exits with 1 for a mistake in the map, 2 for a wrong command line or a file that can't be read, and 3 if output was lost. If its reader stops early, as `head` does, it exits quietly with 141.
 
 ## The map
 
@@ -65,13 +65,15 @@ Ducts are cut independently of each other, and all the fibers in one fail togeth
 
 ## How large a map can be
 
-The command sweeps through the ducts, and tracks only which points on the boundary of the swept part are still joined. So its cost depends mostly on how densely the map is meshed. There's no fixed limit, but it warns when the boundary reaches 11 points, on today's map or with any one trench, since each one more takes several times the time and memory. Each trench adds a sweep. On four cores:
+The command sweeps through the ducts, and tracks only which points on the boundary of the swept part are still joined. So its cost depends mostly on how densely the map is meshed. There's no fixed limit, but it warns when the boundary reaches 11 points, on today's map or with any one trench, since each one more takes several times the time and memory. A long map can be costly below that width too, and gets no warning. Each trench adds a sweep, and several run at once. On four cores:
 
 | Map | Ducts | Trenches | Time | Memory |
 |-|-:|-:|-:|-:|
 | 60 scattered places, 12 kept | 103 | 20 | 0.2 s | 23 MB |
 | 100 scattered places, 12 kept | 172 | 20 | 4 s | 230 MB |
 | 10 by 10 grid, 8 kept | 180 | 0 | 6 s | 1.4 GB |
+| 10 by 14 grid, 8 kept | 256 | 0 | 30 s | 5.1 GB |
+| 10 by 14 grid, 8 kept | 256 | 4 | 3 min | 6.7 GB |
 | 11 by 11 grid, 8 kept | 220 | 0 | 44 s | 6.7 GB |
 | 13 places, each joined to every other | 78 | 0 | 30 s | 1.5 GB |
 | A ring | 10,000 | 0 | 28 s | 200 MB |
@@ -89,13 +91,13 @@ The command sweeps through the ducts, and tracks only which points on the bounda
 
 The proofs begin with the map and the budget as they've been read, and end where these answers are handed to the code that prints them. They rely on the claims of Stet's own libraries, including its big numbers. They don't say that a run finishes, or how much time and memory it takes.
 
-**Checked on every run,** which stops if one fails: the order chosen for the sweep has each duct once, the sweep settles every combination, no chance is above 1, and no trench lowers the chance. The first proof above rests on the first two checks. That they pass is only tested.
+**Checked on every run,** which stops if one fails: the order chosen for the sweep has each duct once, the sweep settles every combination, no chance is above 1, and no trench lowers the chance. All the proofs about the sweep's answers rest on the first two checks. That they pass is only tested.
 
 **Only tested:**
 - Reading the map and the options, refusing mistakes, and which budget applies.
 - The rank numbers, the order of trenches that tie on both improvement and cost, and which of two equally good trenches is recommended.
-- Printing: the digits, the rounding, the names, which figure goes where, and cutting the list short for `--max-cuts`.
-- That the order of the sweep keeps the boundary narrow.
+- Printing: that each section appears, the digits, the rounding, the names, which figure goes where, and cutting the list short for `--max-cuts`.
+- That the order of the sweep keeps the boundary narrow, and the warning when it doesn't.
 
 The tests compare the whole report with a plain search of every combination, on small drawn maps with chances of up to 24 digits. On drawn maps of about 30 to 100 places with few kept, they check sampled verdicts and cuts by flooding the ducts, and the exact chance by reducing the map to a small one. A script checks known answers on grids of up to 180 ducts and a ring of 1,000.
 
