@@ -41,6 +41,9 @@ fn budget_in_force(map: MapFile, options: Options) -> Euros? {
 }
 
 fn print_report(map: MapFile, options: Options, print: fn([u8]) fails io.Error) {
+  // A map with a kept place that nothing reaches never gets a report.
+  proved require map_file.is_every_kept_reached(map)
+
   // Each section is given the true answers for this map. Turning them into text is only tested.
   claim before report.connection(chance) { is_connection_chance(map.campus, chance) }
   claim before report.count_table(rows) { counts.are_counts_of(map.campus, rows) }

@@ -380,6 +380,35 @@ fn map_text(edit rng: random.Rng, map: MapFile, budget: Euros) -> Text {
   text
 }
 
+// The positions of the kept places that no duct or trench reaches.
+fn unreached_kept(map: MapFile) -> List<Size> {
+  ducts = map.campus.ducts + map.trenches.map(trench => trench.duct)
+  List
+    .filled_by(map.campus.places.size, place => Size(place))
+    .filter(place => map.campus.places[place].is_kept)
+    .filter(place => ducts.all(duct => duct.from != place and duct.to != place))
+}
+
+test "a drawn map is refused exactly if nothing reaches a kept place" (seed: u64) with scenarios {
+  set_time_limit(120s)
+  var rng = random.new(seed), map = random_map(edit rng)
+
+  // With fewer ducts and trenches, refusals are common.
+  map.campus.ducts.truncate(rng.below(8))
+  map.trenches.truncate(rng.below(4))
+  input = map_text(edit rng, map, Euros.units(50))
+  with_tool(() => {
+    result = run_command("-", input: input)
+    if unreached_kept(map).first() is some(place) {
+      line = (input.lines().find("keep p{place}") else panic("it's declared")) + 1
+      expect result
+        == refused(1, "line {line}: no duct or trench reaches the kept place 'p{place}'")
+    } else {
+      expect result.exit_code == 0 and result.stderr == ""
+    }
+  })
+}
+
 // The model's chances are all written to this many places, which is enough for eight ducts.
 const model_places = 200
 

@@ -5,6 +5,18 @@ import ./chance { Chance }
 
 pub data MapFile { campus: Campus, trenches: List<Trench>, budget: Euros? }
 
+// The place is an end of some duct or trench.
+spec fn is_reached(map: MapFile, place: Int) -> Bool {
+  (any duct in map.campus.ducts { duct.from == place or duct.to == place })
+    or any trench in map.trenches { trench.duct.from == place or trench.duct.to == place }
+}
+
+pub spec fn is_every_kept_reached(map: MapFile) -> Bool {
+  every position, place in map.campus.places {
+    if place.is_kept { is_reached(map, position) }
+  }
+}
+
 pub data Mistake { line_number: Int?, message: Text }
 
 pub fn Mistake.text(self) -> Text {
@@ -24,6 +36,8 @@ pub fn decode(bytes: [u8]) -> Str {
 }
 
 pub fn parse(text: Str) -> MapFile {
+  claim if succeeds { is_every_kept_reached(result) }
+
   lines = split_lines(text)
 
   // Places come first, so that a line may name one that's declared further down.
