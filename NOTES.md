@@ -14,13 +14,15 @@
 4. Every cut that's listed separates my places, no fewer ducts would, and none of that size is left out without saying so.
 5. The recommended trench is affordable, and no other affordable candidate improves the chance more.
 6. A mistake in my map is refused with its line number, and never read as some other map.
+7. A map in which no duct or trench reaches one of my kept places is refused, and never gets a report.
 
 ## Other rules
 - A trench that costs exactly the budget is affordable. With no budget, the trenches are ranked but none is recommended.
 - Of trenches that help equally, the cheaper comes first, and then the earlier in the map. They share a rank only if their improvements are exactly equal.
 - The counts and the smallest cuts are of today's ducts, without any trench. They ignore the chances, so a duct whose chance is 0 or 1 counts like any other.
 - The smallest cuts come in the order that the sweep finds them, with each one's ducts in the map's order.
-- A map whose kept places are already apart isn't a mistake. Its chance is 0, and trenches may still join it up.
+- A map whose kept places are already apart isn't a mistake, so long as each has a duct or a trench, of any cost and chance. Its chance is 0, and trenches may still join it up.
+- A kept place that nothing reaches is reported only if the map has no other mistake. Of several, the first in the map is named, with the keep line that declares it.
 - Two ducts may join the same places, but a duct can't start and end at one place. A trench joins places that the map declares.
 - No two ducts or trenches share a name. Names are compared exactly as they're spelled, including case and accents.
 - An amount with a comma, a sign or more than two decimals is refused, so "48.000" is never read as 48 euros. So is one above 92 quadrillion euros.

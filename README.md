@@ -55,8 +55,8 @@ A map is UTF-8 text. Its lines may come in any order, and a `#` at the start of 
 
 | Line | Meaning |
 |-|-|
-| `keep NAME...` | Declares places that must stay connected. A map needs at least two. |
-| `place NAME...` | Declares other places, such as vaults. Each place is declared just once, by `keep` or `place`. |
+| `keep NAME...` | Declares places that must stay connected. A map needs at least two, and each has to be an end of some duct or trench. |
+| `place NAME...` | Declares other places, such as vaults, which may go unused. Each place is declared just once, by `keep` or `place`. |
 | `duct NAME FROM TO CHANCE` | A duct, and its chance of being cut, as `0.004` or `0.4%`, to any number of digits. |
 | `trench NAME FROM TO CHANCE COST` | A proposed duct, and its cost in euros, as `48000` or `48000.50`. |
 | `budget EUROS` | The most that the recommended trench may cost. |
@@ -81,6 +81,7 @@ The command sweeps through the ducts, and tracks only which points on the bounda
 ## What's proved and what's tested
 
 **Proved,** for every map and every run that finishes:
+- A map gets a report only if each kept place is an end of some duct or trench. The search for one that isn't finds the first such place in the map, and finds none if there's none.
 - The sweep takes each duct once. It counts a combination of cuts as connected exactly when each kept place has a route of uncut ducts to every other.
 - Each count is exactly the number of connected or separated combinations of the map's ducts with that many cuts. The two sum to the number of ways to choose those ducts.
 - The connection chance is the exact sum of the chances of the connected combinations.
@@ -94,7 +95,8 @@ The proofs begin with the map and the budget as they've been read, and end where
 **Checked on every run,** which stops if one fails: the order chosen for the sweep has each duct once, the sweep settles every combination, no chance is above 1, and no trench lowers the chance. All the proofs about the sweep's answers rest on the first two checks. That they pass is only tested.
 
 **Only tested:**
-- Reading the map and the options, refusing mistakes, and which budget applies.
+- Reading the map and the options, and which budget applies.
+- Refusing any other mistake, which mistake is reported, its message, line number and exit code, and that a sound map is accepted.
 - The rank numbers, the order of trenches that tie on both improvement and cost, and which of two equally good trenches is recommended.
 - Printing: that each section appears, the digits, the rounding, the names, which figure goes where, and cutting the list short for `--max-cuts`.
 - That the order of the sweep keeps the boundary narrow, and the warning when it doesn't.

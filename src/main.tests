@@ -70,7 +70,8 @@ test "whatever --max-cuts is, the listed and unlisted cuts make up the total" wi
 
 test "places that are already apart need no cut" with scenarios {
   with_tool(() => {
-    result = run_command("-", input: each("keep a b", "{chain}keep island"))
+    input = each("keep a b\ntrench t a b 1% 500", "{chain}keep a b\nduct d a b 1%")
+    result = run_command("-", input: input)
     expect result.exit_code == 0
     expect result.stdout.contains("Connected, exactly:  0\n")
     expect result.stdout.ends_with("the places are apart even with every duct intact.\n")
@@ -123,9 +124,18 @@ test "--budget replaces the map's, and the report says why nothing is recommende
   })
 }
 
+// Whichever trench is dug, a kept place is left with no duct. That settles each sweep at once, so a
+// test of the warning stays quick.
+const islands = """
+  keep island rock
+  place pier
+  trench to-island pier island 1% 500
+  trench to-rock pier rock 1% 500
+
+  """
+
 test "a densely meshed map gets a warning as well as its report" with scenarios {
-  // The island settles the answer at once, so the test stays quick.
-  var input = "keep island\n"
+  var input = copy islands
   for a in 0..12 {
     input.add("keep p{a}\n")
     for b in 0..a { input.add("duct d{a}-{b} p{a} p{b} 1%\n") }
@@ -140,7 +150,7 @@ test "a densely meshed map gets a warning as well as its report" with scenarios 
 
 test "a trench that widens the boundary to 11 points gets the warning too" with scenarios {
   // Twelve places are each joined to every other, but for one pair.
-  var input = "keep island\n"
+  var input = copy islands
   for a in 0..12 {
     input.add("keep p{a}\n")
     for b in 0..a {
@@ -157,7 +167,7 @@ test "a trench that widens the boundary to 11 points gets the warning too" with 
 
 test "the warning is that of the widest map that's swept" (seed: u64) with scenarios {
   set_time_limit(120s)
-  var rng = random.new(seed), pairs = List<Text>(), today = "keep island\n"
+  var rng = random.new(seed), pairs = List<Text>(), today = copy islands
   for a in 0..rng.between(12, 13) {
     today.add("keep p{a}\n")
     for b in 0..a { pairs.push("{a}-{b} p{a} p{b} 1%") }
@@ -522,8 +532,16 @@ fn expect_cuts(campus: Campus, lines: [Text], limit: Int) {
 
 test "every figure in the report is the model's" (seed: u64) with scenarios {
   set_time_limit(120s)
-  var rng = random.new(seed)
-  map = random_map(edit rng)
+  var rng = random.new(seed), map = random_map(edit rng)
+
+  // A kept place with no duct gets a trench, so that there's a report to compare.
+  while unreached_kept(map).first() is some(from) {
+    duct = model.random_duct(edit rng, "t{map.trenches.size}", map.campus.places.size)
+    if duct.to != from {
+      map.trenches.push(Trench { duct: Duct { ..duct, from }, cost: Euros.units(50) })
+    }
+  }
+
   budget = map.budget else panic("it has a budget")
   input = map_text(edit rng, map, budget)
   limit = if rng.below(2) == 0 { rng.below(4) } else { 99 }

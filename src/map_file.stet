@@ -2,13 +2,16 @@
 import unicode
 import ./campus { Campus, Duct, Euros, Place, Trench, parse_euros }
 import ./chance { Chance }
+import ./connectivity { is_kept }
 
 pub data MapFile { campus: Campus, trenches: List<Trench>, budget: Euros? }
 
-// The place is an end of some duct or trench.
+spec fn is_end_of(ducts: [Duct], place: Int) -> Bool {
+  any duct in ducts { duct.from == place or duct.to == place }
+}
+
 spec fn is_reached(map: MapFile, place: Int) -> Bool {
-  (any duct in map.campus.ducts { duct.from == place or duct.to == place })
-    or any trench in map.trenches { trench.duct.from == place or trench.duct.to == place }
+  is_end_of(map.campus.ducts + map.trenches.map(trench => trench.duct), place)
 }
 
 pub spec fn is_every_kept_reached(map: MapFile) -> Bool {
@@ -61,7 +64,39 @@ pub fn parse(text: Str) -> MapFile {
     fail Mistake { line_number: none, message: "the map has to keep at least two places" }
   }
 
-  MapFile { campus, trenches: reader.trenches, budget: reader.budget }
+  map = MapFile { campus, trenches: reader.trenches, budget: reader.budget }
+  if first_unreached_kept(map) is some(place) {
+    fail Mistake {
+      line_number: reader.place_line_numbers[place],
+      message: "no duct or trench reaches the kept place '{map.campus.places[place].name}'",
+    }
+  }
+
+  map
+}
+
+fn first_unreached_kept(map: MapFile) -> Size? {
+  claim (result is none) == is_every_kept_reached(map)
+  claim if result is some(first) {
+    is_kept(map.campus, first) and not is_reached(map, first) and every place in 0..first {
+      if is_kept(map.campus, place) { is_reached(map, place) }
+    }
+  }
+
+  ducts = map.campus.ducts + map.trenches.map(trench => trench.duct)
+  var is_end = List.filled(map.campus.places.size, false)
+  for done, duct in ducts {
+    invariant every place, is_marked in is_end { is_marked == is_end_of(ducts[..done], place) }
+
+    is_end[duct.from] = true
+    is_end[duct.to] = true
+  }
+
+  for position, place in map.campus.places {
+    if place.is_kept and not is_end[position] { return position }
+  }
+
+  none
 }
 
 // Returns the lines that have words.
@@ -105,6 +140,7 @@ fn check_word(line: Line, word: Str) {
 type Reader {
   places: List<Place> = [],
   place_by_name: Map<Text, Size> = Map(),
+  place_line_numbers: List<Int> = [],  // The line that declares each place.
   ducts: List<Duct> = [],
   trenches: List<Trench> = [],
   duct_names: Set<Text> = Set(),  // These include the trenches' names.
@@ -117,6 +153,7 @@ fn Reader.add_places(edit self, line: Line) {
     if @place_by_name.has(name) { fail line.mistake("the place '{name}' is declared twice") }
     @place_by_name[name] = @places.size
     @places.push(Place { name, is_kept: line.words[0] == "keep" })
+    @place_line_numbers.push(line.number)
   }
 }
 

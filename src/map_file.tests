@@ -101,6 +101,7 @@ const plain = """
   keep a b annex gate
   place shed vault
   duct west a b 0.25
+  duct north annex gate 0.5
   trench east b a 0.125 48000.50
   budget 50000.25
   """
