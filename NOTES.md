@@ -1,11 +1,7 @@
 # Notes
 
 ## Open questions about the spec
-- **Are cuts independent?** The spec gives each duct its own chance and nothing more, so they're taken to be. Two ducts that one digger would cut together should be entered as one duct, or the chance comes out too hopeful.
-- **Is the budget for one trench or for several?** The spec speaks of "the best proposed trench", so each is judged alone against today's map, and one is recommended, even if the budget would buy two.
-- **What if no affordable trench improves the chance at all?** Then none is recommended, since it would cost money for nothing.
-- **Does "smallest separating cuts" mean the fewest ducts?** It's taken to. A larger cut is counted in the table but isn't listed, even if none of its ducts could be spared.
-- **How large is the largest map?** The spec gives no size, so none is refused. The warning goes by the boundary's width alone, so a long mesh can take gigabytes without one. If such maps are real, it could go by an estimate of the whole cost.
+None.
 
 ## Rules that must always hold
 1. A combination of cuts counts as connected exactly when every place that I asked to keep can still reach the others. A cut duct carries nothing: all its fibers fail together.
@@ -17,6 +13,11 @@
 7. A map in which no duct or trench reaches one of my kept places is refused, and never gets a report.
 
 ## Other rules
+- Ducts are cut independently of each other. Two that one digger would cut together should be entered as one duct, or the chance comes out too hopeful.
+- The smallest cuts are those with the fewest ducts. A larger cut is counted in the table but isn't listed, even if none of its ducts could be spared.
+- A trench that improves nothing is never recommended.
+- The ranking and the recommendation judge each trench alone against today's map. At most one is recommended, even if the budget would buy several, or if two would help only together.
+- No map is refused for its size. One that's estimated to be costly, by its length or its width, today or with any one trench, gets a warning. That's one line on standard error, given before the long work begins, and it changes neither the report nor the exit code.
 - A trench that costs exactly the budget is affordable. With no budget, the trenches are ranked but none is recommended.
 - Of trenches that help equally, the cheaper comes first, and then the earlier in the map. They share a rank only if their improvements are exactly equal.
 - The counts and the smallest cuts are of today's ducts, without any trench. They ignore the chances, so a duct whose chance is 0 or 1 counts like any other.
