@@ -65,7 +65,13 @@ Ducts are cut independently of each other, and all the fibers in one fail togeth
 
 ## How large a map can be
 
-The command sweeps through the ducts, and tracks only which points on the boundary of the swept part are still joined. So its cost depends mostly on how densely the map is meshed. There's no fixed limit, but it warns when the boundary reaches 11 points, on today's map or with any one trench, since each one more takes several times the time and memory. A long map can be costly below that width too, and gets no warning. Each trench adds a sweep, and several run at once. On four cores:
+The command sweeps through the ducts, and tracks only which points on the boundary of the swept part are still joined. So its cost depends mostly on its *width*, the most points that are on the boundary at once, and then on the number of ducts. Each trench adds a sweep, and several run at once.
+
+No map is refused for its size. But before the sweeps begin, a warning goes to standard error if, on today's map or with any one trench dug, either of these holds:
+- The width is 11 or more.
+- 4^width × ducts² is 20 billion or more, which roughly means a gigabyte. That takes 139 ducts at a width of 10, 277 at 9, 553 at 8, and twice as many for each point fewer.
+
+That's only a guess. It ignores how many places are kept, how long the chances are, and how many trenches and smallest cuts there are, and it takes the map to be at its widest throughout. So a quick map may get the warning, and a slow one may not. It follows memory better than time: the ring below gets none, though all these grids do. On four cores:
 
 | Map | Ducts | Trenches | Time | Memory |
 |-|-:|-:|-:|-:|
@@ -74,6 +80,7 @@ The command sweeps through the ducts, and tracks only which points on the bounda
 | 10 by 10 grid, 8 kept | 180 | 0 | 6 s | 1.4 GB |
 | 10 by 14 grid, 8 kept | 256 | 0 | 30 s | 5.1 GB |
 | 10 by 14 grid, 8 kept | 256 | 4 | 3 min | 6.7 GB |
+| 10 by 30 grid, 4 kept | 560 | 0 | 2 min | 6.4 GB |
 | 11 by 11 grid, 8 kept | 220 | 0 | 44 s | 6.7 GB |
 | 13 places, each joined to every other | 78 | 0 | 30 s | 1.5 GB |
 | A ring | 10,000 | 0 | 28 s | 200 MB |
@@ -99,9 +106,9 @@ The proofs begin with the map and the budget as they've been read, and end where
 - Refusing any other mistake, which mistake is reported, its message, line number and exit code, and that a sound map is accepted.
 - The rank numbers, the order of trenches that tie on both improvement and cost, and which of two equally good trenches is recommended.
 - Printing: that each section appears, the digits, the rounding, the names, which figure goes where, and cutting the list short for `--max-cuts`.
-- That the order of the sweep keeps the boundary narrow, and the warning when it doesn't.
+- That the order of the sweep keeps the boundary narrow, and the warning of a costly map.
 
-The tests compare the whole report with a plain search of every combination, on small drawn maps with chances of up to 24 digits. On drawn maps of about 30 to 100 places with few kept, they check sampled verdicts and cuts by flooding the ducts, and the exact chance by reducing the map to a small one. A script checks known answers on grids of up to 180 ducts and a ring of 1,000.
+The tests compare the whole report with a plain search of every combination, on small drawn maps with chances of up to 24 digits. On drawn maps of about 30 to 100 places with few kept, they check sampled verdicts and cuts by flooding the ducts, and the exact chance by reducing the map to a small one. A script checks known answers on grids of up to 180 ducts and a ring of 1,000, and that a 10 by 30 grid gets its warning before the long work.
 
 ## The code
 

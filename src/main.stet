@@ -16,6 +16,9 @@ import ./trenches
 // From about this many boundary points, a run can take a minute and gigabytes of memory.
 const costly_width = 11
 
+// From about this estimate, a run can take a gigabyte, even if its boundary is narrower.
+const costly_estimate = 20e9
+
 // Counts the combinations of duct cuts that separate a campus, and ranks proposed trenches.
 data Options {
   map: cli.FileOrDash,  // the map, or - for standard input
@@ -38,6 +41,22 @@ fn read_map(source: cli.FileOrDash) -> MapFile {
 fn budget_in_force(map: MapFile, options: Options) -> Euros? {
   text = options.budget else return map.budget
   parse_euros(text) else panic("a Budget is an amount")
+}
+
+// `order` is that of today's sweep. A trench's sweep has one more duct, and may be wider.
+fn warn_if_costly(map: MapFile, order: ordering.Order) {
+  duct_count = map.campus.ducts.size
+  trench_width = trenches.greatest_width(map.campus, map.trenches)
+  width = max(order.width, trench_width)
+  estimate = max(
+    ordering.estimated_cost(duct_count, order.width),
+    ordering.estimated_cost(duct_count + 1, trench_width),
+  )
+  if width >= costly_width or estimate >= costly_estimate {
+    Log.line(
+      "fibercuts: the sweep has to track {width} boundary points at once, which on a map of this size may take a lot of time and memory"
+    )
+  }
 }
 
 fn print_report(map: MapFile, options: Options, print: fn([u8]) fails io.Error) {
@@ -69,12 +88,7 @@ fn print_report(map: MapFile, options: Options, print: fn([u8]) fails io.Error) 
 
   print(report.summary(map.campus))
   order = ordering.choose(map.campus)
-  width = max(order.width, trenches.greatest_width(map.campus, map.trenches))
-  if width >= costly_width {
-    Log.line(
-      "fibercuts: the sweep has to track {width} boundary points at once, which may take a lot of time and memory"
-    )
-  }
+  warn_if_costly(map, order)
 
   diagram = sweep.build(map.campus, order.ducts)
   today = reliability.connection_chance(diagram)

@@ -14,6 +14,8 @@ const chain = """
 
   """
 
+const sample: [u8] = embed "../examples/liffey.map"
+
 fn with_tool(scene: fn()) {
   scenarios.run(main, autostart: false, files: [("chain", chain)], scene)
 }
@@ -186,6 +188,77 @@ test "the warning is that of the widest map that's swept" (seed: u64) with scena
 
     // The warnings differ only in a number of two digits, so the widest sorts last.
     expect run_command("-", input: input).stderr == warnings.max()
+  })
+}
+
+// A grid with its corners kept and every duct at 1%.
+fn grid_map(rows: Size, columns: Size) -> Text {
+  var text = ""
+  for place in 0..rows * columns {
+    is_corner = [0, rows - 1].has(place / columns) and [0, columns - 1].has(place % columns)
+    text.add("{if is_corner { "keep" } else { "place" }} p{place}\n")
+  }
+
+  for duct in model.grid(rows, columns).ducts {
+    text.add("duct {duct.name} p{duct.from} p{duct.to} 1%\n")
+  }
+
+  text
+}
+
+fn warning(width: Int) -> Text {
+  "fibercuts: the sweep has to track {width} boundary points at once, which on a map of this size may take a lot of time and memory\n"
+}
+
+test "a long map gets a warning as well as its report" with scenarios {
+  set_time_limit(120s)
+  with_tool(() => {
+    result = run_command("-", input: "{islands}{grid_map(10, each(14, 30))}")
+    expect result.exit_code == 0 and result.stderr == warning(10)
+    expect result.stdout.ends_with("the places are apart even with every duct intact.\n")
+  })
+}
+
+test "the sample map and an 8 by 8 grid get no warning" with scenarios {
+  with_tool(() => {
+    result = run_command("-", input: each(sample, "{islands}{grid_map(8, 8)}".bytes))
+    expect result.exit_code == 0 and result.stderr == ""
+  })
+}
+
+// Places that are each joined to every other have a width of one less than their number. The first
+// two are joined again until there are `duct_count` ducts.
+fn dense_map(places: Int, duct_count: Int) -> Text {
+  var text = ""
+  for a in 0..places {
+    text.add("keep p{a}\n")
+    for b in 0..a { text.add("duct d{a}-{b} p{a} p{b} 1%\n") }
+  }
+
+  for i in places * (places - 1) / 2..duct_count { text.add("duct again{i} p0 p1 1%\n") }
+  text
+}
+
+test "the warning begins where 4^width times the ducts squared reaches 20 billion" with scenarios {
+  set_time_limit(120s)
+  (width, fewest_ducts) = each((10, 139), (9, 277), (8, 553))
+
+  // These places are swept first, which settles the answer with no need of a trench.
+  apart = "keep island rock\nduct causeway island rock 1%\n"
+  one_short = "{apart}{dense_map(width + 1, fewest_ducts - 2)}"
+  one_more = each("duct last p0 p1 1%", "trench last p0 p1 1% 500")
+  with_tool(() => {
+    expect run_command("-", input: one_short).stderr == ""
+    expect run_command("-", input: "{one_short}{one_more}").stderr == warning(width)
+  })
+}
+
+test "a trench that widens a long map gets the warning, even below 11 points" with scenarios {
+  input = "{islands}{dense_map(11, 200)}"
+  today = input.replace("duct d3-2 p3 p2 1%\n", "")
+  with_tool(() => {
+    expect run_command("-", input: today).stderr == ""
+    expect run_command("-", input: "{today}trench last-pair p3 p2 1% 500").stderr == warning(10)
   })
 }
 

@@ -36,6 +36,12 @@ pub fn choose(campus: Campus) -> Order {
   orders.min_by(order => order.effort) else panic("a campus has places")
 }
 
+// A rough measure of a sweep's memory. Each situation on the boundary has a count for each number
+// of cuts, and each count has a bit for each duct.
+pub fn estimated_cost(duct_count: Int, width: Int) -> F64 {
+  growth_per_point.powi(width) * F64(duct_count).powi(2)
+}
+
 // Visits every place, always taking the one that widens the boundary least.
 fn walk_from(neighbors: Neighbors, start: Size, tie_break: TieBreak) -> Order {
   var walk = Walk {

@@ -39,6 +39,22 @@ expect_line out '^  Connected, exactly: +0\.5$'
 expect_line out '^Recommended within .*: direct,'
 expect_line out '^  Improvement, exactly: +0\.45$'
 
+# An 8 by 8 grid with its corners kept is cheap, and gets no warning.
+grid 8 8 '^[07]/[07]$' 0.5 | "$PROGRAM" - > out 2> err
+test ! -s err
+
+# A 10 by 30 grid would take minutes, so its warning has to come first. The run is then stopped.
+grid 10 30 '^[09]/(0|29)$' 0.5 > long.map
+"$PROGRAM" long.map > out 2> err &
+running=$!
+for _ in $(seq 100); do
+  if [ -s err ]; then break; fi
+  sleep 0.1
+done
+kill "$running"
+wait "$running" || true
+expect_line err '^fibercuts: the sweep has to track 10 boundary points'
+
 # Any two ducts separate a ring of 1,000 halls, and all 499,500 pairs are listed.
 awk 'BEGIN { for (i = 0; i < 1000; i++) print "keep " i "\nduct d" i, i, (i + 1) % 1000, "0.01%" }' \
   | "$PROGRAM" - > out
