@@ -65,7 +65,7 @@ fn pack(diagram: Diagram) -> List<Nat> {
   var after: List<Nat> = [Nat.zero(), Nat.from_u64(1)]
   prove are_packed(after, diagram, diagram.steps.size) by {
     packed_at_end(diagram, 0, 0)
-    packed_at_end(diagram, 1, 0)
+    packed_at_end(diagram, 1, 0)  // This is the connected node, and the one above the separated.
   }
 
   for at, step in reverse diagram.steps {
@@ -91,6 +91,8 @@ fn unpack(diagram: Diagram, packed: [Nat], node: u32) -> List<Nat> {
   var counts = List<Nat>(), rest = packed[node]
   for cuts in 0..diagram.steps.size + 1 {
     invariant counts.size == cuts and rest.value() == packed_from(diagram, 0, node, cuts)
+
+    // The counts that have come off so far are right.
     invariant every k, count in counts { count.value() == diagram.combinations(0, node, k, true) }
 
     proof lowest_count_comes_off(diagram, node, cuts)

@@ -228,6 +228,7 @@ proof fn leaving_agrees(
   require move.leaves(points, staying)
   claim swept.is_described(after, staying)
 
+  // A group that reaches a kept place still has a point on the boundary.
   prove every position in 0..points.size {
     if points[position].reaches_kept {
       any place in after {

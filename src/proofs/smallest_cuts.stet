@@ -172,6 +172,6 @@ proof fn lists_the_smallest(diagram: Diagram, size: Int) {
     listed.count(ducts => is_same_cut(diagram.campus, ducts, cuts))
       == Int(cut_count(diagram.campus, cuts) == size and not stays_connected(diagram.campus, cuts))
   } by {
-    lists_each_once(diagram, size, cuts)
+    lists_each_once(diagram, size, cuts)  // No smallest cut is missed or repeated.
   }
 }
