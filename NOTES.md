@@ -11,13 +11,21 @@ None.
 5. The recommended trench is affordable, and no other affordable candidate improves the chance more.
 6. A mistake in my map is refused with its line number, and never read as some other map.
 7. A map in which no duct or trench reaches one of my kept places is refused, and never gets a report.
+8. The plan is within my budget and never has two trenches from one `either` line, and no other allowed set gives a higher chance.
+9. Every chance shown for a set is that of my map with just those trenches dug.
+10. Without `--plan`, none of the plan's work is done, and `either` lines change neither the report nor the warning.
 
 ## Other rules
 - Ducts are cut independently of each other. Two that one digger would cut together should be entered as one duct, or the chance comes out too hopeful.
 - The smallest cuts are those with the fewest ducts. A larger cut is counted in the table but isn't listed, even if none of its ducts could be spared.
 - A trench that improves nothing is never recommended.
-- The ranking and the recommendation judge each trench alone against today's map. At most one is recommended, even if the budget would buy several, or if two would help only together.
-- No map is refused for its size. One that's estimated to be costly, by its length or its width, today or with any one trench, gets a warning. That's one line on standard error, given before the long work begins, and it changes neither the report nor the exit code.
+- The ranking and the recommendation judge each trench alone against today's map. At most one is recommended, even if the budget would buy several, or if two would help only together. Only `--plan` judges sets, and only its two sections obey the `either` lines, so the recommended trench may not be in the plan.
+- Of sets with exactly equal chances, the plan is the cheaper, then the one with fewer trenches, then the one with the earliest trench in the map that the other lacks. So a free trench that adds nothing is left out.
+- "What each budget buys" has each set that would be the plan at some budget from zero up to mine, once, cheapest first. Digging nothing gets no row, but free trenches that help get one at €0.00.
+- With `--plan` and no budget, the plan says that no budget was given, even if the map has no trenches.
+- "Smallest cuts with it" counts the plan's trenches as ducts. `--max-cuts` doesn't affect it.
+- An `either` line with fewer than two names, a repeated name, or a name that isn't a trench's is a mistake, with or without `--plan`. The same line may be given twice. A mistake in a duct, trench or budget line is reported ahead of one in an `either` line.
+- No map is refused for its size. One that's estimated to be costly, by its length or its width, today or with any one trench, gets a warning. With `--plan`, so does one whose plan is estimated to be costly. That's at most one line on standard error, given before the long work begins, and it changes neither the report nor the exit code.
 - A trench that costs exactly the budget is affordable. With no budget, the trenches are ranked but none is recommended.
 - Of trenches that help equally, the cheaper comes first, and then the earlier in the map. They share a rank only if their improvements are exactly equal.
 - The counts and the smallest cuts are of today's ducts, without any trench. They ignore the chances, so a duct whose chance is 0 or 1 counts like any other.
