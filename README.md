@@ -59,6 +59,7 @@ A map is UTF-8 text. Its lines may come in any order, and a `#` at the start of 
 | `place NAME...` | Declares other places, such as vaults, which may go unused. Each place is declared just once, by `keep` or `place`. |
 | `duct NAME FROM TO CHANCE` | A duct, and its chance of being cut, as `0.004` or `0.4%`, to any number of digits. |
 | `trench NAME FROM TO CHANCE COST` | A proposed duct, and its cost in euros, as `48000` or `48000.50`. |
+| `either NAME NAME...` | At most one of these trenches may be in the plan. Each line stands alone, so `either a b` and `either b c` still allow a with c. |
 | `budget EUROS` | The most that the recommended trench may cost. |
 
 Ducts are cut independently of each other, and all the fibers in one fail together. Give every chance for the same period, such as a year.

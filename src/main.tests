@@ -126,6 +126,14 @@ test "--budget replaces the map's, and the report says why nothing is recommende
   })
 }
 
+test "either lines leave the ranking and the recommendation as they are" with scenarios {
+  input = "{chain}{proposals}budget 20000\n"
+  with_tool(() => {
+    expect run_command("-", input: "either direct second-west-cheap\n{input}either spur direct")
+      == run_command("-", input: input)
+  })
+}
+
 // Whichever trench is dug, a kept place is left with no duct. That settles each sweep at once, so a
 // test of the warning stays quick.
 const islands = """
@@ -303,6 +311,14 @@ test "any other mistake is reported ahead of a kept place that nothing reaches" 
       == refused(1, "line 3: the budget is given twice")
     expect run_command("-", input: "keep a\n")
       == refused(1, "the map has to keep at least two places")
+  })
+}
+
+test "an either line that names a duct is refused at its line" with scenarios {
+  input = "keep a b\nduct d a b 1%\ntrench t a b 1% 500\neither t d\nbudget 500\n"
+  with_tool(() => {
+    expect run_command("-", input: "{input}{each("", "keep unreached")}")
+      == refused(1, "line 4: no trench is named 'd'")
   })
 }
 

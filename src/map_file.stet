@@ -4,7 +4,13 @@ import ./campus { Campus, Duct, Euros, Place, Trench, parse_euros }
 import ./chance { Chance }
 import ./connectivity { is_kept }
 
-pub data MapFile { campus: Campus, trenches: List<Trench>, budget: Euros? }
+// `rivals` has the positions in `trenches` that each either line names.
+pub data MapFile {
+  campus: Campus,
+  trenches: List<Trench>,
+  rivals: List<Set<Size>> = [],
+  budget: Euros?,
+}
 
 spec fn is_end_of(ducts: [Duct], place: Int) -> Bool {
   any duct in ducts { duct.from == place or duct.to == place }
@@ -43,7 +49,7 @@ pub fn parse(text: Str) -> MapFile {
 
   lines = split_lines(text)
 
-  // Places come first, so that a line may name one that's declared further down.
+  // Places come first and either lines last, so that a line may name what's declared further down.
   var reader = Reader {}
   for line in lines {
     if line.words[0] is "keep" | "place" { reader.add_places(line) }
@@ -51,12 +57,17 @@ pub fn parse(text: Str) -> MapFile {
 
   for line in lines {
     match line.words[0] {
-      "keep" | "place" => {}
+      "keep" | "place" | "either" => {}
       "duct" => reader.add_duct(line)
       "trench" => reader.add_trench(line)
       "budget" => reader.set_budget(line)
-      else => fail line.mistake("'{line.words[0]}' isn't keep, place, duct, trench or budget")
+      else =>
+        fail line.mistake("'{line.words[0]}' isn't keep, place, duct, trench, either or budget")
     }
+  }
+
+  for line in lines {
+    if line.words[0] == "either" { reader.add_rivals(line) }
   }
 
   campus = Campus { places: reader.places, ducts: reader.ducts }
@@ -64,7 +75,7 @@ pub fn parse(text: Str) -> MapFile {
     fail Mistake { line_number: none, message: "the map has to keep at least two places" }
   }
 
-  map = MapFile { campus, trenches: reader.trenches, budget: reader.budget }
+  map = MapFile { campus, trenches: reader.trenches, rivals: reader.rivals, budget: reader.budget }
   if first_unreached_kept(map) is some(place) {
     fail Mistake {
       line_number: reader.place_line_numbers[place],
@@ -143,6 +154,8 @@ type Reader {
   place_line_numbers: List<Int> = [],  // The line that declares each place.
   ducts: List<Duct> = [],
   trenches: List<Trench> = [],
+  trench_by_name: Map<Text, Size> = Map(),
+  rivals: List<Set<Size>> = [],
   duct_names: Set<Text> = Set(),  // These include the trenches' names.
   budget: Euros? = none,
 }
@@ -169,7 +182,20 @@ fn Reader.add_trench(edit self, line: Line) {
   }
 
   duct = @read_duct(line)
+  @trench_by_name[duct.name] = @trenches.size
   @trenches.push(Trench { duct, cost: read_euros(line, line.words[5]) })
+}
+
+fn Reader.add_rivals(edit self, line: Line) {
+  if line.words.size < 3 { fail line.mistake("expected: either NAME NAME...") }
+  var rivals = Set<Size>()
+  for name in line.words[1..] {
+    trench = @trench_by_name.get(name) else fail line.mistake("no trench is named '{name}'")
+    if rivals.has(trench) { fail line.mistake("the line names '{name}' twice") }
+    rivals.add(trench)
+  }
+
+  @rivals.push(rivals)
 }
 
 fn Reader.set_budget(edit self, line: Line) {

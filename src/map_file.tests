@@ -37,7 +37,8 @@ fn refusal(line: Str) -> Text {
 
 test "a mistake is refused with its line number" {
   expect refusal("duct d3 vault Cúirt 0.01") == "accepted"
-  expect refusal("dcut d3 vault Cúirt 0.01") == "'dcut' isn't keep, place, duct, trench or budget"
+  expect refusal("dcut d3 vault Cúirt 0.01")
+    == "'dcut' isn't keep, place, duct, trench, either or budget"
   expect refusal("keep") == "expected: keep NAME..."
   expect refusal("keep vault") == "the place 'vault' is declared twice"
   expect refusal("duct d3 vault Cúirt") == "expected: duct NAME FROM TO CHANCE"
@@ -54,6 +55,22 @@ test "a mistake is refused with its line number" {
   expect refusal("budget 1") == "the budget is given twice"
   expect refusal(each("place a\u{1b}[2J", "# old\rduct d3 vault Cúirt 0.01"))
     == "the line has a control character"
+}
+
+test "an either line may come before or after its trenches, and each stands alone" {
+  more = "trench t2 vault Cúirt 0 1\ntrench vault vault Cúirt 0 1"
+  map = parse("either t2 t1\n{sample}\n{more}\neither t2 vault\neither t1 t2 vault")
+  expect map.rivals.map(line => line.keys().sorted()) == [[0, 1], [1, 2], [0, 1, 2]]
+}
+
+test "an either line needs two or more trenches, each named once" {
+  t2 = "\ntrench t2 vault Cúirt 0 1"
+  expect refusal("either t1 t2{t2}") == "accepted"
+  expect refusal(each("either", "either t1", "either t1 # t2{t2}"))
+    == "expected: either NAME NAME..."
+  expect refusal(each("either t1 t1", "either t1 t2 t1{t2}")) == "the line names 't1' twice"
+  stranger = each("d1", "vault", "T1", "t3")
+  expect refusal("either t1 t2 {stranger}{t2}") == "no trench is named '{stranger}'"
 }
 
 test "a # inside a word is refused, and doesn't hide the rest of its line" {
