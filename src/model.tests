@@ -2,8 +2,9 @@
 // and shares no logic with the sweep.
 import big { Nat }
 import random
-import ./campus { Campus, Duct, Place }
+import ./campus { Campus, Duct, Euros, Place, Trench }
 import ./chance { Chance }
+import ./trench_sets { Offer }
 
 // `cuts` has a bit for each duct, which is set if it's cut.
 pub fn is_cut(cuts: Int, duct: Int) -> Bool { (cuts >> duct) & 1 == 1 }
@@ -150,4 +151,37 @@ pub fn decimal_text(units: Nat, places: Int) -> Text {
   }
 
   if fraction.is_empty() { "{rest}" } else { "{rest}.{fraction}" }
+}
+
+// Some trenches repeat an earlier one, and there are few costs, so ties are common.
+pub fn random_offer(edit rng: random.Rng, place_count: Size, most_trenches: Int) -> Offer {
+  var trenches = List<Trench>(), rivals = List<Set<Size>>()
+  for i in 0..rng.between(0, most_trenches) {
+    var duct = random_duct(edit rng, "t{i}", place_count)
+    if rng.below(3) == 0 and rng.choice(trenches) is some(earlier) {
+      duct = Duct { ..earlier.duct, name: "t{i}" }
+    }
+
+    trenches.push(Trench { duct, cost: Euros.units(rng.below(4) * 50) })
+  }
+
+  positions = List.filled_by(trenches.size, i => Size(i))
+  while trenches.size > 2 and rng.below(2) == 0 {
+    rivals.push(Set.of(rng.sample(positions, Size(rng.between(2, 3)))))
+  }
+
+  Offer { trenches, rivals, budget: Euros.units(rng.below(10) * 50) }
+}
+
+pub fn total_cost(offer: Offer, set: [Size]) -> Euros {
+  Euros.units(set.sum(trench => offer.trenches[trench].cost.units))
+}
+
+// Tries every set. Each is its trenches' positions, in rising order.
+pub fn allowed_sets(offer: Offer) -> List<List<Size>> {
+  var sets: List<List<Size>> = [[]]
+  for trench in 0..offer.trenches.size { sets += sets.map(set => set + [Size(trench)]) }
+  sets
+    .filter(set => total_cost(offer, set) <= offer.budget)
+    .filter(set => offer.rivals.all(line => set.count(trench => line.has(trench)) <= 1))
 }
