@@ -185,3 +185,30 @@ pub fn allowed_sets(offer: Offer) -> List<List<Size>> {
     .filter(set => total_cost(offer, set) <= offer.budget)
     .filter(set => offer.rivals.all(line => set.count(trench => line.has(trench)) <= 1))
 }
+
+// `dug` is the campus with the set's trenches.
+pub data Plan { set: List<Size>, names: Text, cost: Euros, dug: Campus, connection: Chance }
+
+// The plan at each budget from zero up to the offer's, with no repeats.
+pub fn plans(campus: Campus, offer: Offer) -> List<Plan> {
+  var all = allowed_sets(offer).map(set => {
+    ducts = set.map(trench => offer.trenches[trench].duct)
+    dug = Campus { ..campus, ducts: campus.ducts + ducts }
+    names = ducts.map(duct => duct.name).join(" ")
+    Plan { set, names, cost: total_cost(offer, set), dug, connection: connection_chance(dug) }
+  })
+
+  // Chances of separation that are written in full sort as their texts do.
+  all.sort_by(plan => {
+    (units, places) = (plan.connection.units, plan.connection.places)
+    (decimal_text(opposite(units, places), places), plan.cost, plan.set.size, copy plan.set)
+  })
+
+  var found = List<Plan>()
+  for cents in 0..=offer.budget.units {
+    best = all.first_where(plan => plan.cost.units <= cents) else panic("the empty set is free")
+    if not found.any(plan => plan.set == best.set) { found.push(best) }
+  }
+
+  found
+}

@@ -1,0 +1,49 @@
+import random
+import ./map_file
+import ./model
+
+fn buys_for(campus: Campus, offer: Offer) -> List<Buy> {
+  best_buys(campus, reliability.connection_chance(sweep.diagram_of(campus)), offer)
+}
+
+fn names(offer: Offer, buy: Buy) -> Text {
+  offer.trenches_in(buy.set).map(trench => trench.duct.name).join(" ")
+}
+
+test "the buys are those of trying every combination with every set and budget" (seed: u64) {
+  set_time_limit(120s)
+  var rng = random.new(seed), campus = model.random_campus(edit rng)
+  campus.ducts.truncate(4)
+  offer = model.random_offer(edit rng, campus.places.size, 6)
+  expect buys_for(campus, offer).map(buy => (names(offer, buy), buy.set.cost, buy.connection))
+    == model.plans(campus, offer).map(plan => (plan.names, plan.cost, plan.connection))
+}
+
+fn buys_on(proposals: Str) -> List<Text> {
+  map = map_file.parse("keep a b\nplace shed\nduct d a b 0.5\n{proposals}")
+  budget = map.budget else panic("it has a budget")
+  offer = Offer { trenches: map.trenches, rivals: map.rivals, budget }
+  buys_for(map.campus, offer).map(buy => names(offer, buy))
+}
+
+test "of equal chances, the cheaper wins, then the smaller, then the earlier" {
+  pair = "trench x a b 0.5 1\ntrench y a b 0.5 1\n"
+  expect buys_on("trench one a b 0.25 2.01\n{pair}budget 2.50") == ["", "x", "x y"]
+  expect buys_on("{pair}trench one a b 0.25 2\nbudget 2") == ["", "x", "one"]
+
+  // Only w with z and x with y are allowed, so the earliest trench and the latest disagree.
+  twins = ["w", "x", "y", "z"].map(name => "trench {name} a b 0.5 1\n").join("")
+  expect buys_on("{twins}either w x\neither w y\neither x z\neither y z\nbudget 9")
+    == ["", "w", "w z"]
+}
+
+test "free trenches are dug at every budget if they help, and otherwise at none" {
+  proposals = "trench spur a shed 0 0\ntrench doomed a b 1 0\ntrench paid a b 0.5 1\nbudget 1"
+  expect buys_on(proposals) == ["", "paid"]
+  expect buys_on("{proposals}\ntrench gift a b 0.9 0") == ["gift", "paid gift"]
+}
+
+test "a difference that no float could hold decides the plan" {
+  expect buys_on("trench cheap a b 0.1{"0".repeat(400)}1 1\ntrench dear a b 10% 2\nbudget 2")
+    == ["", "cheap", "dear"]
+}
