@@ -9,6 +9,7 @@ Give it a map of the ducts, each one's chance of being cut, and the places that 
     stet build -o tmp/fibercuts
     tmp/fibercuts examples/liffey.map
     tmp/fibercuts examples/liffey.map --budget 150000 --max-cuts 3
+    tmp/fibercuts examples/liffey.map --budget 100000 --plan
 
 `--budget` replaces the map's budget. `--max-cuts` shortens the list of smallest cuts, which can be very long. A map named `-` is read from standard input. The first run prints this, with part of the table left out here:
 
@@ -49,6 +50,26 @@ Give it a map of the ducts, each one's chance of being cut, and the places that 
 
 It exits with 1 for a mistake in the map, 2 for a wrong command line or a file that can't be read, and 3 if output was lost. If its reader stops early, as `head` does, it exits quietly with 141.
 
+## The plan
+
+The ranking judges each trench alone. `--plan` also finds the best *set* of trenches, and adds this just before the smallest cuts:
+
+    Plan within €100,000.00: south-spur second-drive, for €89,000.00
+      Improvement, exactly:        0.00185669608083573553685580040101888
+      Connected with it, exactly:  0.99996568030303179226601082775461888
+      Smallest cuts with it:       2 ducts each, 1 in all
+
+    What each budget buys (shown rounded)
+            Cost  Separated  Trenches
+      €18,500.00  1.886e-3   b-yard
+      €31,000.00  1.019e-3   second-drive
+      €49,500.00  1.014e-3   second-drive b-yard
+      €58,000.00  9.075e-4   south-spur
+      €76,500.00  9.031e-4   south-spur b-yard
+      €89,000.00  3.432e-5   south-spur second-drive
+
+A set is *allowed* if its total cost is within the budget and it obeys the map's `either` lines. The plan is the allowed set with the highest connection chance. Of equal ones it's the cheaper, then the one with fewer trenches, then the one with the earliest trench in the map that the other lacks. The table has each set that would be the plan at some budget from zero up to yours. If there's no budget, or no allowed set helps, one line says so in place of both sections.
+
 ## The map
 
 A map is UTF-8 text. Its lines may come in any order, and a `#` at the start of a line or after a space begins a comment. A name is one word, with no `#` in it.
@@ -60,7 +81,7 @@ A map is UTF-8 text. Its lines may come in any order, and a `#` at the start of 
 | `duct NAME FROM TO CHANCE` | A duct, and its chance of being cut, as `0.004` or `0.4%`, to any number of digits. |
 | `trench NAME FROM TO CHANCE COST` | A proposed duct, and its cost in euros, as `48000` or `48000.50`. |
 | `either NAME NAME...` | At most one of these trenches may be in the plan. Each line stands alone, so `either a b` and `either b c` still allow a with c. |
-| `budget EUROS` | The most that the recommended trench may cost. |
+| `budget EUROS` | The most that the recommended trench, or the whole plan, may cost. |
 
 Ducts are cut independently of each other, and all the fibers in one fail together. Give every chance for the same period, such as a year.
 

@@ -2,15 +2,18 @@
 import cli
 import io
 import system
-import ./campus { Euros, parse_euros }
+import ./campus { Campus, Euros, parse_euros }
+import ./chance { Chance }
 import ./connectivity { is_connection_chance }
 import ./counts
 import ./map_file { MapFile, Mistake }
 import ./ordering
+import ./plan
 import ./reliability
 import ./report
 import ./smallest_cuts
 import ./sweep
+import ./trench_sets { Offer }
 import ./trenches
 
 // From about this many boundary points, a run can take a minute and gigabytes of memory.
@@ -22,7 +25,8 @@ const costly_estimate = 20e9
 // Counts the combinations of duct cuts that separate a campus, and ranks proposed trenches.
 data Options {
   map: cli.FileOrDash,  // the map, or - for standard input
-  budget: Budget?,      // the most that a trench may cost, in place of the map's budget
+  budget: Budget?,      // the most that may be spent, in place of the map's budget
+  plan: Bool,           // also find the best set of trenches for the budget
   max_cuts: Size?,      // list at most N of the smallest cuts, and not all of them
 }
 
@@ -41,6 +45,11 @@ fn read_map(source: cli.FileOrDash) -> MapFile {
 fn budget_in_force(map: MapFile, options: Options) -> Euros? {
   text = options.budget else return map.budget
   parse_euros(text) else panic("a Budget is an amount")
+}
+
+// Without a budget, there's nothing to plan with.
+fn offer_in_force(map: MapFile, options: Options) -> Offer? {
+  Offer { trenches: map.trenches, rivals: map.rivals, budget: try budget_in_force(map, options) }
 }
 
 // `order` is that of today's sweep. A trench's sweep has one more duct, and may be wider.
@@ -103,10 +112,29 @@ fn print_report(map: MapFile, options: Options, print: fn([u8]) fails io.Error) 
     print(report.recommendation(advice, today, budget))
   }
 
+  if options.plan {
+    if offer_in_force(map, options) is some(offer) {
+      print(plan_sections(map.campus, today, offer))
+    } else {
+      print(report.no_plan_without_budget())
+    }
+  }
+
   // The cuts come last, since there may be very many.
   cuts = smallest_cuts.find(diagram)
   total = rows[cuts.size].separated
   report.print_cuts(map.campus, cuts, total, options.max_cuts, print)
+}
+
+fn plan_sections(campus: Campus, today: Chance, offer: Offer) -> Text {
+  buys = plan.best_buys(campus, today, offer)
+  best = buys[buys.size - 1]
+  if not best.connection.is_above(today) { return report.no_plan_helps(offer.budget) }
+
+  diagram = sweep.diagram_of(offer.dig(campus, best.set))
+  cut_size = smallest_cuts.find(diagram).size
+  cut_total = counts.by_cuts(diagram)[cut_size].separated
+  report.best_plan(offer, best, today, cut_size, cut_total) + report.budget_table(offer, buys)
 }
 
 fn report_error(exit_code: u8, message: Str) -> u8 {

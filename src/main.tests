@@ -134,6 +134,142 @@ test "either lines leave the ranking and the recommendation as they are" with sc
   })
 }
 
+// Returns what --plan adds to the report. It has to come just before the smallest cuts, and to
+// leave the rest as it is.
+fn plan_addition(options: Str, input: [u8]) -> Text {
+  (head, some(tail)) = run_command("- {options}", input: input).stdout
+      .cut_text("\n\nSmallest separating cuts")
+    else panic("every report has its cuts")
+  result = run_command("- --plan {options}", input: input)
+  expect result.exit_code == 0 and result.stderr == ""
+  rest = result.stdout.strip_prefix("{head}\n\n") else panic("the report begins as before")
+  rest.strip_suffix("\n\nSmallest separating cuts{tail}") else panic("the report ends as before")
+}
+
+test "--plan adds the plan and what each budget buys" with scenarios {
+  with_tool(() => {
+    expect plan_addition("--budget 100000 {each("", "--max-cuts 0")}", sample) == """
+      Plan within €100,000.00: south-spur second-drive, for €89,000.00
+        Improvement, exactly:        0.00185669608083573553685580040101888
+        Connected with it, exactly:  0.99996568030303179226601082775461888
+        Smallest cuts with it:       2 ducts each, 1 in all
+
+      What each budget buys (shown rounded)
+              Cost  Separated  Trenches
+        €18,500.00  1.886e-3   b-yard
+        €31,000.00  1.019e-3   second-drive
+        €49,500.00  1.014e-3   second-drive b-yard
+        €58,000.00  9.075e-4   south-spur
+        €76,500.00  9.031e-4   south-spur b-yard
+        €89,000.00  3.432e-5   south-spur second-drive
+      """
+  })
+}
+
+test "two trenches that help only together are planned if both are affordable" with scenarios {
+  input = """
+    keep hall gate
+    place vault
+    duct feed hall gate 10%
+    trench in gate vault 10% 20000
+    trench out vault hall 10% 30000.50
+    budget 50000.50
+    """
+  with_tool(() => {
+    expect plan_addition("", input) == """
+      Plan within €50,000.50: in out, for €50,000.50
+        Improvement, exactly:        0.081
+        Connected with it, exactly:  0.981
+        Smallest cuts with it:       2 ducts each, 2 in all
+
+      What each budget buys (shown rounded)
+              Cost  Separated  Trenches
+        €50,000.50  1.900e-2   in out
+      """
+    expect plan_addition("--budget 50000.49", input)
+      == "Plan within €50,000.49: none, since no affordable set of trenches helps"
+  })
+}
+
+test "the plan obeys each either line by itself" with scenarios {
+  input = """
+    keep hall gate
+    duct feed hall gate 10%
+    either shallow deep
+    trench shallow hall gate 20% 100
+    trench deep hall gate 10% 300
+    trench bridge hall gate 25% 150
+    either deep bridge
+    budget 1000
+    """
+  with_tool(() => {
+    expect plan_addition("", input) == """
+      Plan within €1,000.00: shallow bridge, for €250.00
+        Improvement, exactly:        0.095
+        Connected with it, exactly:  0.995
+        Smallest cuts with it:       3 ducts each, 1 in all
+
+      What each budget buys (shown rounded)
+           Cost  Separated  Trenches
+        €100.00  2.000e-2   shallow
+        €250.00  5.000e-3   shallow bridge
+      """
+  })
+}
+
+test "of equally good sets, the plan is the cheapest, smallest and earliest" with scenarios {
+  input = """
+    keep hall gate
+    place shed
+    duct feed hall gate 50%
+    trench free hall shed 1% 0
+    trench west hall gate 50% 100
+    trench east hall gate 50% 100
+    trench armored hall gate 25% 200
+    trench dear hall gate 12.5% 350
+    budget 350
+    """
+  with_tool(() => {
+    expect plan_addition("", input) == """
+      Plan within €350.00: west armored, for €300.00
+        Improvement, exactly:        0.4375
+        Connected with it, exactly:  0.9375
+        Smallest cuts with it:       3 ducts each, 1 in all
+
+      What each budget buys (shown rounded)
+           Cost  Separated  Trenches
+        €100.00  2.500e-1   west
+        €200.00  1.250e-1   armored
+        €300.00  6.250e-2   west armored
+      """
+  })
+}
+
+test "the report says why there's no plan" with scenarios {
+  with_tool(() => {
+    expect plan_addition("", each("keep a b\nduct d a b 1%\n", "{chain}{proposals}"))
+      == "Plan: none, since no budget was given"
+    expect plan_addition("--budget 500", each(copy chain, "{chain}{proposals}"))
+      == "Plan within €500.00: none, since no affordable set of trenches helps"
+  })
+}
+
+test "free trenches may join up a map, even on a budget of nothing" with scenarios {
+  input = "keep a b\nplace v\ntrench in a v 0 0\ntrench out v b 0 0\nbudget 0"
+  with_tool(() => {
+    expect plan_addition("", input) == """
+      Plan within €0.00: in out, for €0.00
+        Improvement, exactly:        1
+        Connected with it, exactly:  1
+        Smallest cuts with it:       1 duct each, 2 in all
+
+      What each budget buys (shown rounded)
+         Cost  Separated  Trenches
+        €0.00  0          in out
+      """
+  })
+}
+
 // Whichever trench is dug, a kept place is left with no duct. That settles each sweep at once, so a
 // test of the warning stays quick.
 const islands = """
@@ -317,7 +453,7 @@ test "any other mistake is reported ahead of a kept place that nothing reaches" 
 test "an either line that names a duct is refused at its line" with scenarios {
   input = "keep a b\nduct d a b 1%\ntrench t a b 1% 500\neither t d\nbudget 500\n"
   with_tool(() => {
-    expect run_command("-", input: "{input}{each("", "keep unreached")}")
+    expect run_command(each("-", "- --plan"), input: "{input}{each("", "keep unreached")}")
       == refused(1, "line 4: no trench is named 'd'")
   })
 }
@@ -469,6 +605,10 @@ fn map_text(edit rng: random.Rng, map: MapFile, budget: Euros) -> Text {
   for duct in map.campus.ducts { kinds[1].push("duct {duct_words(edit rng, duct)}") }
   for trench in map.trenches {
     kinds[2].push("trench {duct_words(edit rng, trench.duct)} {trench.cost}")
+  }
+
+  for line in map.rivals {
+    kinds[3].push("either {line.map(trench => map.trenches[trench].duct.name).join(" ")}")
   }
 
   while kinds.any(lines => not lines.is_empty()) {
@@ -650,5 +790,44 @@ test "every figure in the report is the model's" (seed: u64) with scenarios {
     expect sections[3] == expected_trenches(ranking, budget)
     expect sections[4] == expected_advice(ranking, budget)
     expect_cuts(map.campus, sections[5], limit)
+  })
+}
+
+fn expected_plan(campus: Campus, offer: Offer) -> List<Text> {
+  title = "Plan within €{offer.budget}"
+  plans = model.plans(campus, offer).filter(plan => not plan.set.is_empty())
+  best = plans.last() else return ["{title}: none, since no affordable set of trenches helps"]
+  gain = model_units(best.dug).checked_sub(model_units(campus)) else panic("it does no harm")
+  sizes = separating_cuts(best.dug).map(ducts => ducts.size)
+  fewest = sizes.min() else panic("cutting them all separates")
+  lines: List<Text> = [
+    "{title}: {best.names}, for €{best.cost}",
+    "Improvement, exactly: {exact(gain)}",
+    "Connected with it, exactly: {exact(model_units(best.dug))}",
+    "Smallest cuts with it: {fewest.with_noun("duct")} each, {sizes.count(size => size == fewest)} in all",
+    "",
+    "What each budget buys (shown rounded)",
+    "Cost Separated Trenches",
+  ]
+  lines + plans.map(plan => {
+    "€{plan.cost} {rounded(model.opposite(model_units(plan.dug), model_places))} {plan.names}"
+  })
+}
+
+test "every figure in the plan is the model's" (seed: u64) with scenarios {
+  set_time_limit(120s)
+  var rng = random.new(seed)
+  var campus = model.with_mixed_chances(edit rng, model.random_campus(edit rng))
+  campus.ducts.truncate(3)
+  offer = model.random_offer(edit rng, campus.places.size, 5)
+  var map = MapFile { campus, trenches: offer.trenches, rivals: offer.rivals, budget: offer.budget }
+
+  // A place that nothing reaches isn't kept, so that there's a report to compare.
+  for place in unreached_kept(map) { map.campus.places[place].is_kept = false }
+  if map.campus.kept_count() < 2 { return }
+  input = map_text(edit rng, map, offer.budget)
+  with_tool(() => {
+    expect plan_addition("", input).lines().map(line => line.words().list().join(" "))
+      == expected_plan(map.campus, offer)
   })
 }

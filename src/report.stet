@@ -4,7 +4,9 @@ import unicode
 import ./campus { Campus, Euros }
 import ./chance { Chance }
 import ./counts
+import ./plan { Buy }
 import ./smallest_cuts { SmallestCuts }
+import ./trench_sets { Offer }
 import ./trenches { Advice, Appraisal, is_affordable }
 
 pub fn summary(campus: Campus) -> Text {
@@ -96,6 +98,40 @@ pub fn recommendation(advice: Advice, today: Chance, budget: Euros?) -> Text {
   )
 }
 
+pub fn no_plan_without_budget() -> Text { section("Plan: none, since no budget was given", "") }
+
+pub fn no_plan_helps(budget: Euros) -> Text {
+  section("Plan within {money(budget)}: none, since no affordable set of trenches helps", "")
+}
+
+// With the plan dug, there are `cut_total` smallest cuts, of `cut_size` ducts each.
+pub fn best_plan(offer: Offer, best: Buy, today: Chance, cut_size: Size, cut_total: Nat) -> Text {
+  section(
+    "Plan within {money(offer.budget)}: {trench_names(offer, best)}, for {money(best.set.cost)}",
+    """
+      Improvement, exactly:        {best.improvement(today).exact_text()}
+      Connected with it, exactly:  {best.connection.exact_text()}
+      Smallest cuts with it:       {cut_tally(cut_size, cut_total)}
+      """,
+  )
+}
+
+// Digging nothing gets no row.
+pub fn budget_table(offer: Offer, buys: [Buy]) -> Text {
+  var cells: List<List<Text>> = [["Cost", "Separated", "Trenches"]]
+  for buy in buys {
+    if buy.set.size() == 0 { continue }
+    separation = buy.connection.complement()
+    cells.push([money(buy.set.cost), separation.rounded_text(), trench_names(offer, buy)])
+  }
+
+  section("What each budget buys (shown rounded)", unicode.format_table(cells, [:right]))
+}
+
+fn trench_names(offer: Offer, buy: Buy) -> Text {
+  offer.trenches_in(buy.set).map(trench => trench.duct.name).join(" ")
+}
+
 // Prints at most `limit` cuts, if there's a limit. `total` is how many there are.
 pub fn print_cuts<E>(
   campus: Campus,
@@ -110,7 +146,7 @@ pub fn print_cuts<E>(
     return
   }
 
-  print(section("{title} ({cuts.size.with_noun("duct")} each, {grouped(total)} in all)", ""))
+  print(section("{title} ({cut_tally(cuts.size, total)})", ""))
   var listed = 0
   for cut in take cuts {
     if limit == listed {
@@ -122,6 +158,10 @@ pub fn print_cuts<E>(
     print("  {cut.map(duct => campus.ducts[duct].name).join(" ")}\n")
     listed += 1
   }
+}
+
+fn cut_tally(size: Size, total: Nat) -> Text {
+  "{size.with_noun("duct")} each, {grouped(total)} in all"
 }
 
 fn money(amount: Euros) -> Text { "€{amount.text().with_commas()}" }
