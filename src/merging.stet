@@ -1,0 +1,49 @@
+// Merges some places into one, as if ducts that can't be cut joined them all. No real ducts between
+// those places could do better, so one sweep gives a ceiling for every choice of them.
+import ./campus { Campus, Duct, Place }
+import ./chance { Chance }
+import ./ordering
+import ./reliability
+import ./sweep
+
+// A connection chance that the campus can't exceed, whichever ducts are added between these places.
+// Returns none if they include every kept place, since the ceiling would then be certainty.
+pub fn ceiling(campus: Campus, places: [Size]) -> Chance? {
+  require not places.is_empty()
+
+  merged = merge(campus, places)
+  if merged.kept_count() < 2 { return none }
+
+  // In the campus's own order, merging adds at most one boundary point. An order that's chosen for
+  // the merged campus can be far wider, since the hub makes distant places neighbors.
+  remaining = List
+    .filled_by(campus.ducts.size, duct => Size(duct))
+    .filter(duct => not is_between(campus.ducts[duct], places))
+  order = ordering.choose(campus).ducts.filter_map(duct => Size(try remaining.find(duct)))
+  reliability.connection_chance(sweep.build(merged, order))
+}
+
+// The first of `places` is the hub, which takes over the others' ducts. Those between them vanish.
+fn merge(campus: Campus, places: [Size]) -> Campus {
+  hub = places[0]
+  is_hub_kept = places.any(place => campus.places[place].is_kept)
+  Campus {
+    places: List.filled_by(campus.places.size, at => {
+      place = campus.places[at]
+      if places.has(Size(at)) {
+        Place { ..place, is_kept: at == hub and is_hub_kept }
+      } else {
+        place
+      }
+    }),
+    ducts: campus.ducts
+      .filter(duct => not is_between(duct, places))
+      .map(duct => Duct { ..duct, from: moved(duct.from, places), to: moved(duct.to, places) }),
+  }
+}
+
+fn moved(place: Size, places: [Size]) -> Size {
+  if places.has(place) { places[0] } else { place }
+}
+
+fn is_between(duct: Duct, places: [Size]) -> Bool { places.has(duct.from) and places.has(duct.to) }
