@@ -14,7 +14,7 @@ import ./report
 import ./smallest_cuts
 import ./sweep
 import ./trench_sets { Offer }
-import ./trenches
+import ./trenches { Appraisal }
 
 // From about this many boundary points, a run can take a minute and gigabytes of memory.
 const costly_width = 11
@@ -105,16 +105,16 @@ fn print_report(map: MapFile, options: Options, print: fn([u8]) fails io.Error) 
   rows = counts.by_cuts(diagram)
   print(report.count_table(rows))
 
+  budget = budget_in_force(map, options)
+  advice = trenches.advise(map.campus, today, map.trenches, budget)
   if not map.trenches.is_empty() {
-    budget = budget_in_force(map, options)
-    advice = trenches.advise(map.campus, today, map.trenches, budget)
     print(report.trench_table(advice.ranking, today, budget))
     print(report.recommendation(advice, today, budget))
   }
 
   if options.plan {
     if offer_in_force(map, options) is some(offer) {
-      print(plan_sections(map.campus, today, offer))
+      print(plan_sections(map.campus, today, offer, advice.ranking))
     } else {
       print(report.no_plan_without_budget())
     }
@@ -126,8 +126,8 @@ fn print_report(map: MapFile, options: Options, print: fn([u8]) fails io.Error) 
   report.print_cuts(map.campus, cuts, total, options.max_cuts, print)
 }
 
-fn plan_sections(campus: Campus, today: Chance, offer: Offer) -> Text {
-  buys = plan.best_buys(campus, today, offer)
+fn plan_sections(campus: Campus, today: Chance, offer: Offer, ranking: [Appraisal]) -> Text {
+  buys = plan.best_buys(campus, today, offer, ranking)
   best = buys[buys.size - 1]
   if not best.connection.is_above(today) { return report.no_plan_helps(offer.budget) }
 

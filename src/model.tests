@@ -191,11 +191,16 @@ pub data Plan { set: List<Size>, names: Text, cost: Euros, dug: Campus, connecti
 
 // The plan at each budget from zero up to the offer's, with no repeats.
 pub fn plans(campus: Campus, offer: Offer) -> List<Plan> {
+  plans_by(campus, offer, connection_chance)
+}
+
+// The same, with another way to find a campus's chance.
+pub fn plans_by(campus: Campus, offer: Offer, chance_of: fn(Campus) -> Chance) -> List<Plan> {
   var all = allowed_sets(offer).map(set => {
     ducts = set.map(trench => offer.trenches[trench].duct)
     dug = Campus { ..campus, ducts: campus.ducts + ducts }
     names = ducts.map(duct => duct.name).join(" ")
-    Plan { set, names, cost: total_cost(offer, set), dug, connection: connection_chance(dug) }
+    Plan { set, names, cost: total_cost(offer, set), dug, connection: chance_of(dug) }
   })
 
   // Chances of separation that are written in full sort as their texts do.

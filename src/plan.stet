@@ -1,10 +1,15 @@
 // Finds the best set of trenches at each budget up to the planner's.
+//
+// Each set that's tried gets a sweep of its own. Most are never tried, because one sweep can show
+// that a whole branch of them falls short of a set that's already known and costs no more.
 import parallel
 import ./campus { Campus, Euros }
 import ./chance { Chance }
+import ./merging
 import ./reliability
 import ./sweep
 import ./trench_sets { Branch, Offer, TrenchSet }
+import ./trenches { Appraisal }
 
 // How many branches are explored at once. It keeps the cores busy, and the search's memory small.
 const batch_size = 256
@@ -16,14 +21,16 @@ pub data Buy { set: TrenchSet, connection: Chance }
 data Finding { buy: Buy, rest: List<Branch> }
 
 // Returns each set that's the plan at some budget from zero up to the offer's, cheapest first. So
-// the last is the plan. The first is the empty set, unless some free trenches help.
-pub fn best_buys(campus: Campus, today: Chance, offer: Offer) -> List<Buy> {
+// the last is the plan. The first is the empty set, unless some free trenches help. `ranking` only
+// affects how long it takes.
+pub fn best_buys(campus: Campus, today: Chance, offer: Offer, ranking: [Appraisal]) -> List<Buy> {
   var buys: List<Buy> = [Buy { set: offer.empty_set(), connection: today }]
-  var pending = offer.branches(offer.positions())
+  var pending = offer.branches(best_first(offer, ranking))
   while not pending.is_empty() {
     batch = pending.split_off(max(pending.size - batch_size, 0))
-    findings = parallel.map(batch, branch => explore(campus, offer, branch))
-    for finding in findings {
+    findings = parallel.map(batch, branch => explore(campus, offer, buys, branch))
+    for found in findings {
+      finding = found else continue
       consider(edit buys, finding.buy)
       pending.extend(finding.rest)
     }
@@ -32,10 +39,35 @@ pub fn best_buys(campus: Campus, today: Chance, offer: Offer) -> List<Buy> {
   buys
 }
 
-fn explore(campus: Campus, offer: Offer, branch: Branch) -> Finding {
+// Deciding the most helpful trenches first finds good sets early, and leaves branches low ceilings.
+fn best_first(offer: Offer, ranking: [Appraisal]) -> List<Size> {
+  var order = offer.positions()
+  order.sort_by_int(trench => {
+    ranking.find_where(appraisal => appraisal.trench == offer.trenches[trench])
+      else panic("every trench is ranked")
+  })
+
+  order
+}
+
+// Returns none if no set in the branch can be the plan at any budget.
+fn explore(campus: Campus, offer: Offer, buys: [Buy], branch: Branch) -> Finding? {
+  // A branch of one set is as quick to try as to rule out.
+  if branch.options.size > 1 and is_hopeless(campus, offer, buys, branch) { return none }
+
   split = offer.split(branch)
   connection = reliability.connection_chance(sweep.diagram_of(offer.dig(campus, split.first)))
   Finding { buy: Buy { set: split.first, connection }, rest: split.rest }
+}
+
+// Says whether the price of the branch's cheapest set already buys more than any of them could
+// give.
+fn is_hopeless(campus: Campus, offer: Offer, buys: [Buy], branch: Branch) -> Bool {
+  options = branch.options.map(trench => offer.trenches[trench])
+  ends = options.map(trench => trench.duct.from) + options.map(trench => trench.duct.to)
+  ceiling = merging.ceiling(offer.dig(campus, branch.base), ends) else return false
+  cheapest = options.map(trench => trench.cost).min() else panic("a branch has options")
+  best_within(buys, branch.base.cost + cheapest).connection.is_above(ceiling)
 }
 
 // Adds the candidate if it's the best so far at its price, and drops the buys that it supersedes.

@@ -1,9 +1,11 @@
 import random
+import ./campus { Duct, Trench }
 import ./map_file
 import ./model
 
 fn buys_for(campus: Campus, offer: Offer) -> List<Buy> {
-  best_buys(campus, reliability.connection_chance(sweep.diagram_of(campus)), offer)
+  today = reliability.connection_chance(sweep.diagram_of(campus))
+  best_buys(campus, today, offer, trenches.advise(campus, today, offer.trenches, none).ranking)
 }
 
 fn names(offer: Offer, buy: Buy) -> Text {
@@ -17,6 +19,31 @@ test "the buys are those of trying every combination with every set and budget" 
   offer = model.random_offer(edit rng, campus.places.size, 6)
   expect buys_for(campus, offer).map(buy => (names(offer, buy), buy.set.cost, buy.connection))
     == model.plans(campus, offer).map(plan => (plan.names, plan.cost, plan.connection))
+}
+
+// A grid with few places kept, and ducts that are seldom cut. Most of its branches are hopeless.
+fn reliable_site(edit rng: random.Rng) -> (Campus, Offer) {
+  var campus = model.grid(3, 4), offer = model.random_offer(edit rng, 12, 9)
+  campus.ducts.retain(_ => rng.below(6) > 0)
+  for at, edit place in campus.places { place.is_kept = at is 0 | 11 or rng.below(4) == 0 }
+  for edit duct in campus.ducts { duct.cut_chance = model.tenths(rng.between(1, 2)) }
+  (campus, offer)
+}
+
+test "ruling out branches changes none of the buys" (seed: u64) {
+  set_time_limit(120s)
+  var rng = random.new(seed)
+  (campus, offer) = reliable_site(edit rng)
+  swept = model.plans_by(campus, offer, dug => reliability.connection_chance(sweep.diagram_of(dug)))
+  expect buys_for(campus, offer).map(buy => (names(offer, buy), buy.connection))
+    == swept.map(plan => (plan.names, plan.connection))
+}
+
+test "more branches than one batch holds are all explored" {
+  // Trenches between all the kept places have no ceiling, so each of the 1,024 sets is tried.
+  twins = List.filled_by(10, i => "t{i}")
+  proposals = twins.map(name => "trench {name} a b 0.5 1\n").join("")
+  expect buys_on("{proposals}budget 10") == List.filled_by(11, count => twins[..count].join(" "))
 }
 
 fn buys_on(proposals: Str) -> List<Text> {

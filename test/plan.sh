@@ -1,0 +1,60 @@
+#!/bin/sh
+# Runs the built program, $PROGRAM, with --plan on maps of the size that planners have.
+set -eu
+
+expect_line() {
+  grep -qE -- "$2" "$1" || { echo "no line of $1 matches '$2'"; exit 1; }
+}
+
+# Prints a campus of 60 scattered places, 12 of them kept, and 100 short ducts. Its $1 trenches join
+# any two places, and cost from $2 to $3 thousand euros. Every awk draws the same numbers.
+campus() {
+  awk -v trenches="$1" -v low="$2" -v high="$3" '
+    function below(n) { seed = seed * 16807 % 2147483647; return seed % n }
+    function gap(a, b) { return (x[a] - x[b]) ^ 2 + (y[a] - y[b]) ^ 2 }
+    function chance() { return below(4) "." (1 + below(9)) "%" }
+
+    # Joins a place to the nearest of the first `count` that it has no duct to.
+    function join(a, count,   b, best) {
+      best = -1
+      for (b = 0; b < count; b++)
+        if (b != a && !joined[a, b] && (best < 0 || gap(a, b) < gap(a, best))) best = b
+      joined[a, best] = joined[best, a] = 1
+      print "duct", "d" ducts++, a, best, chance()
+    }
+
+    BEGIN {
+      seed = 2027
+      for (a = 0; a < 60; a++) {
+        x[a] = below(1000); y[a] = below(1000)
+        print (a % 5 ? "place" : "keep"), a
+        if (a > 0) join(a, a)
+      }
+      for (a = 59; ducts < 100; a--) join(a, 60)
+      for (t = 0; t < trenches; t++) {
+        a = below(60); b = (a + 1 + below(59)) % 60; cost = low + below(high - low + 1)
+        print "trench", "t" t, a, b, chance(), cost * 1000
+      }
+    }'
+}
+
+# Checks the plan for site.map with a budget for any three trenches, which has to be the trenches $1.
+check_plan() {
+  budget=$(awk '$1 == "trench" { print $6 }' site.map | sort -n | tail -3 | awk '{ sum += $1 } END { print sum }')
+  timeout 60 "$PROGRAM" site.map --plan --budget "$budget" > out
+  expect_line out "^Plan within .*: $1, for "
+
+  # A map in which they're ducts has the same chance and the same smallest cuts.
+  awk -v plan=" $1 " '$1 != "trench" { print } index(plan, " " $2 " ") { print "duct", $2, $3, $4, $5 }' \
+    site.map | "$PROGRAM" - > dug
+  expect_line out "^  Connected with it, exactly: +$(sed -n 's/^  Connected, exactly: *//p' dug)\$"
+  expect_line out "^  Smallest cuts with it: +$(sed -n 's/^Smallest separating cuts (\(.*\))/\1/p' dug)\$"
+}
+
+# These plans were found by sweeping every allowed set. With like costs there are 1,351 of those.
+campus 20 31 40 > site.map
+check_plan 't3 t6 t14'
+
+# With unlike costs, the price of the three dearest trenches buys many more of the cheap ones.
+campus 20 15 140 > site.map
+check_plan 't2 t3 t9 t14 t17'
