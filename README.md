@@ -93,7 +93,9 @@ No map is refused for its size. But before the sweeps begin, a warning goes to s
 - The width is 11 or more.
 - 4^width × ducts² is 20 billion or more, which roughly means a gigabyte. That takes 139 ducts at a width of 10, 277 at 9, 553 at 8, and twice as many for each point fewer.
 
-That's only a guess. It ignores how many places are kept, how long the chances are, and how many trenches and smallest cuts there are, and it takes the map to be at its widest throughout. So a quick map may get the warning, and a slow one may not. It follows memory better than time: the ring below gets none, though all these grids do. On four cores:
+With `--plan`, the map with its largest allowed set dug is judged in the same way. (Of several with as many trenches, it's the earliest.) The warning also comes if there are 100,000 or more allowed sets of trenches, or if their number times the greatest 4^width × ducts² is 5 trillion or more. It's never more than one line.
+
+That's only a guess. It ignores how many places are kept, how long the chances are, how many trenches and smallest cuts there are, and how many sets the plan can rule out, and it takes the map to be at its widest throughout. So a quick map may get the warning, and a slow one may not. It follows memory better than time: the ring below gets none, though all these grids do. On four cores:
 
 | Map | Ducts | Trenches | Time | Memory |
 |-|-:|-:|-:|-:|

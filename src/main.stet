@@ -22,6 +22,12 @@ const costly_width = 11
 // From about this estimate, a run can take a gigabyte, even if its boundary is narrower.
 const costly_estimate = 20e9
 
+// A plan can take a minute from about this many allowed sets, even on a small map.
+const costly_set_count = 100_000
+
+// So it can from about this sum of their estimates, if few of them can be ruled out.
+const costly_plan_estimate = 5e12
+
 // Counts the combinations of duct cuts that separate a campus, and ranks proposed trenches.
 data Options {
   map: cli.FileOrDash,  // the map, or - for standard input
@@ -52,20 +58,36 @@ fn offer_in_force(map: MapFile, options: Options) -> Offer? {
   Offer { trenches: map.trenches, rivals: map.rivals, budget: try budget_in_force(map, options) }
 }
 
-// `order` is that of today's sweep. A trench's sweep has one more duct, and may be wider.
-fn warn_if_costly(map: MapFile, order: ordering.Order) {
+// `order` is that of today's sweep. A trench's sweep has one more duct, and may be wider. The
+// plan's sweeps are judged by that of its largest set.
+fn warn_if_costly(map: MapFile, options: Options, order: ordering.Order) {
   duct_count = map.campus.ducts.size
   trench_width = trenches.greatest_width(map.campus, map.trenches)
-  width = max(order.width, trench_width)
-  estimate = max(
+  var width = max(order.width, trench_width), set_count = 0
+  var estimate = max(
     ordering.estimated_cost(duct_count, order.width),
     ordering.estimated_cost(duct_count + 1, trench_width),
   )
-  if width >= costly_width or estimate >= costly_estimate {
-    Log.line(
-      "fibercuts: the sweep has to track {width} boundary points at once, which on a map of this size may take a lot of time and memory"
-    )
+  if options.plan and offer_in_force(map, options) is some(offer) {
+    survey = offer.survey(costly_set_count)
+    dug = offer.dig(map.campus, survey.largest)
+    dug_width = ordering.choose(dug).width
+    width = max(width, dug_width)
+    estimate = max(estimate, ordering.estimated_cost(dug.ducts.size, dug_width))
+    set_count = survey.count
   }
+
+  if width >= costly_width or estimate >= costly_estimate {
+    warn("the sweep has to track {width} boundary points at once")
+  } else if set_count >= costly_set_count or F64(set_count) * estimate >= costly_plan_estimate {
+    warn("the plan has to choose among at least {set_count.with_commas()} sets of trenches")
+  }
+}
+
+fn warn(reason: Str) {
+  Log.line(
+    "fibercuts: {system.unquoted_line(reason)}, which on a map of this size may take a lot of time and memory"
+  )
 }
 
 fn print_report(map: MapFile, options: Options, print: fn([u8]) fails io.Error) {
@@ -97,7 +119,7 @@ fn print_report(map: MapFile, options: Options, print: fn([u8]) fails io.Error) 
 
   print(report.summary(map.campus))
   order = ordering.choose(map.campus)
-  warn_if_costly(map, order)
+  warn_if_costly(map, options, order)
 
   diagram = sweep.build(map.campus, order.ducts)
   today = reliability.connection_chance(diagram)

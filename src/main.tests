@@ -406,6 +406,59 @@ test "a trench that widens a long map gets the warning, even below 11 points" wi
   })
 }
 
+fn plan_warning(count: Str) -> Text {
+  "fibercuts: the plan has to choose among at least {count} sets of trenches, which on a map of this size may take a lot of time and memory\n"
+}
+
+// Trenches between the first two places, for one euro each.
+fn twin_trenches(count: Int) -> Text {
+  List.filled_by(count, i => "trench twin{i} p0 p1 1% 1\n").join("")
+}
+
+// Nothing can join these two to the rest, so each sweep is settled at once.
+const cut_off = "keep island rock\nduct causeway island rock 1%\n"
+
+test "the sample map gets no warning for its plan, at any budget" with scenarios {
+  with_tool(() => {
+    result = run_command("- --plan --budget {each(0, 100_000, 319_500, 9_999_999)}", input: sample)
+    expect result.exit_code == 0 and result.stderr == ""
+  })
+}
+
+test "the plan's warning begins where the sets times the estimate reach 5 trillion" with scenarios {
+  set_time_limit(120s)
+
+  // With three trenches, 4^10 times 135 ducts squared is 19.1 billion, so it takes 262 sets.
+  site = "{cut_off}{dense_map(11, 131)}budget 3\n"
+  with_tool(() => {
+    expect run_command("- --plan", input: "{site}{twin_trenches(11)}").stderr == ""
+    result = run_command("- --plan", input: "{site}{twin_trenches(12)}")
+    expect result.exit_code == 0 and result.stderr == plan_warning("298")
+  })
+}
+
+test "trenches that widen the map only together get one warning, with --plan" with scenarios {
+  // Twelve places are each joined to every other, but for two pairs.
+  input = "{cut_off}{dense_map(12, 66)}budget 2\n"
+    .replace("duct d1-0 p1 p0 1%", "trench a p1 p0 1% 1")
+    .replace("duct d3-2 p3 p2 1%", "trench b p3 p2 1% 1")
+  with_tool(() => {
+    expect run_command("- --plan", input: input).stderr == warning(11)
+    expect run_command(each("-", "- --plan --budget 1"), input: input).stderr == ""
+    expect run_command("- --plan", input: "{input}either a b").stderr == ""
+  })
+}
+
+test "forty trenches get no warning if few of their sets are allowed" with scenarios {
+  site = "{dense_map(2, 1)}{twin_trenches(40)}"
+  rivals = "either {List.filled_by(40, i => "twin{i}").join(" ")}"
+  with_tool(() => {
+    expect run_command(each("- --budget 40", "- --plan", "- --plan --budget 1"), input: site).stderr
+      == ""
+    expect run_command("- --plan --budget 40", input: "{site}{rivals}").stderr == ""
+  })
+}
+
 fn refused(exit_code: u8, message: Str) -> CommandResult {
   CommandResult { exit_code, stderr: "fibercuts: {message}\n" }
 }

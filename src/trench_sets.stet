@@ -14,6 +14,9 @@ pub data Branch { base: TrenchSet, options: List<Size> } where options.size > 0
 // `first` is a branch's base with its first option, and `rest` holds its other sets.
 pub data Split { first: TrenchSet, rest: List<Branch> }
 
+// `count` leaves out the empty set. Of the sets with the most trenches, `largest` is the earliest.
+pub data Survey { count: Int, largest: TrenchSet }
+
 pub fn TrenchSet.size(self) -> Size { @is_dug.count(is_dug => is_dug) }
 
 pub fn Offer.empty_set(self) -> TrenchSet {
@@ -55,6 +58,19 @@ pub fn Offer.split(self, branch: Branch) -> Split {
   })
 
   Split { first, rest: branch_if_any(branch.base, later) + branch_if_any(first, fitting) }
+}
+
+// Counts the allowed sets, but stops at `limit` of them.
+pub fn Offer.survey(self, limit: Int) -> Survey {
+  var count = 0, largest = @empty_set(), pending = @branches(@positions())
+  while count < limit and pending.pop() is some(branch) {
+    split = @split(branch)
+    count += 1
+    if split.first.size() > largest.size() { largest = split.first }
+    pending.extend(split.rest)
+  }
+
+  Survey { count, largest }
 }
 
 fn branch_if_any(base: TrenchSet, options: [Size]) -> List<Branch> {

@@ -41,3 +41,13 @@ test "a hundred trenches have few sets if they're dear, or all rivals" {
   offer.rivals.push(Set.of(offer.positions()))
   expect offer.list_sets(offer.positions()).size == 1 + 100
 }
+
+test "the survey counts the allowed sets, and finds the earliest of the largest" (seed: u64) {
+  var rng = random.new(seed)
+  offer = model.random_offer(edit rng, 3, 8)
+  sets = model.allowed_sets(offer).sorted_by(set => (-set.size, copy set))
+  survey = offer.survey(1000)
+  expect survey.count == sets.size - 1
+  expect offer.positions().filter(at => survey.largest.is_dug[at]) == sets[0]
+  expect offer.survey(5).count == min(survey.count, 5)
+}

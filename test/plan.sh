@@ -41,7 +41,7 @@ campus() {
 # Checks the plan for site.map with a budget for any three trenches, which has to be the trenches $1.
 check_plan() {
   budget=$(awk '$1 == "trench" { print $6 }' site.map | sort -n | tail -3 | awk '{ sum += $1 } END { print sum }')
-  timeout 60 "$PROGRAM" site.map --plan --budget "$budget" > out
+  timeout 60 "$PROGRAM" site.map --plan --budget "$budget" > out 2> err
   expect_line out "^Plan within .*: $1, for "
 
   # A map in which they're ducts has the same chance and the same smallest cuts.
@@ -54,7 +54,29 @@ check_plan() {
 # These plans were found by sweeping every allowed set. With like costs there are 1,351 of those.
 campus 20 31 40 > site.map
 check_plan 't3 t6 t14'
+test ! -s err
 
 # With unlike costs, the price of the three dearest trenches buys many more of the cheap ones.
 campus 20 15 140 > site.map
 check_plan 't2 t3 t9 t14 t17'
+
+# Checks that site.map gets one line of warning, which matches $1, within 5 s. The run is then stopped.
+check_warning() {
+  rm -f err
+  "$PROGRAM" site.map --plan --budget 10000000 > out 2> err &
+  running=$!
+  for _ in $(seq 50); do
+    if [ -s err ]; then break; fi
+    sleep 0.1
+  done
+  kill "$running" || true
+  wait "$running" || true
+  expect_line err "$1"
+  test "$(wc -l < err)" -eq 1
+}
+
+# Forty trenches that are all affordable together get the warning at once, however small the map is.
+campus 40 31 40 > site.map
+check_warning '^fibercuts: .* may take a lot of time and memory$'
+{ echo 'keep a b'; seq 40 | sed 's/.*/trench t& a b 1% 500/'; } > site.map
+check_warning '^fibercuts: the plan has to choose among at least 100,000 sets of trenches'
