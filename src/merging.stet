@@ -1,15 +1,36 @@
 // Merges some places into one, as if ducts that can't be cut joined them all. No real ducts between
 // those places could do better, so one sweep gives a ceiling for every choice of them.
+part proofs/merging
+
+import big { power }
 import ./campus { Campus, Duct, Place }
-import ./chance { Chance }
+import ./chance { Chance, exceeds }
+import ./connectivity { is_connection_chance }
 import ./ordering
 import ./reliability
 import ./sweep
+
+// The ducts that don't have both ends among these places.
+pub spec fn outside(ducts: [Duct], places: [Size]) -> [Duct] {
+  ducts.filter(duct => not (places.has(duct.from) and places.has(duct.to)))
+}
+
+// No campus that differs from this one only by ducts between these places has a higher chance.
+pub spec fn is_ceiling(limit: Chance, campus: Campus, places: [Size]) -> Bool {
+  every other: Campus, chance: Chance {
+    if other.places == campus.places
+        and outside(other.ducts, places) == outside(campus.ducts, places)
+        and is_connection_chance(other, chance) {
+      not exceeds(chance, limit)
+    }
+  }
+}
 
 // A connection chance that the campus can't exceed, whichever ducts are added between these places.
 // Returns none if they include every kept place, since the ceiling would then be certainty.
 pub fn ceiling(campus: Campus, places: [Size]) -> Chance? {
   require not places.is_empty()
+  claim if result is some(limit) { is_ceiling(limit, campus, places) }
 
   merged = merge(campus, places)
   if merged.kept_count() < 2 { return none }
@@ -20,11 +41,15 @@ pub fn ceiling(campus: Campus, places: [Size]) -> Chance? {
     .filled_by(campus.ducts.size, duct => Size(duct))
     .filter(duct => not is_between(campus.ducts[duct], places))
   order = ordering.choose(campus).ducts.filter_map(duct => Size(try remaining.find(duct)))
-  reliability.connection_chance(sweep.build(merged, order))
+  limit = reliability.connection_chance(sweep.build(merged, order))
+  proof merger_gives_a_ceiling(merged, campus, places, limit)
+  limit
 }
 
 // The first of `places` is the hub, which takes over the others' ducts. Those between them vanish.
 fn merge(campus: Campus, places: [Size]) -> Campus {
+  claim is_merger(result, campus, places)
+
   hub = places[0]
   is_hub_kept = places.any(place => campus.places[place].is_kept)
   Campus {
