@@ -10,7 +10,7 @@ pub data Place { name: Text, is_kept: Bool }
 pub data Duct { name: Text, from: Size, to: Size, cut_chance: Chance }
 
 // A proposed trench, and the duct that it would add.
-pub data Trench { duct: Duct, cost: Euros }
+pub data Trench { duct: Duct, cost: Euros } where cost.units >= 0
 
 pub data Campus { places: List<Place>, ducts: List<Duct> }
 

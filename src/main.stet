@@ -149,6 +149,8 @@ fn print_report(map: MapFile, options: Options, print: fn([u8]) fails io.Error) 
 }
 
 fn plan_sections(campus: Campus, today: Chance, offer: Offer, ranking: [Appraisal]) -> Text {
+  proved require is_connection_chance(campus, today)
+
   buys = plan.best_buys(campus, today, offer, ranking)
   best = buys[buys.size - 1]
   if not best.connection.is_above(today) { return report.no_plan_helps(offer.budget) }

@@ -1,0 +1,358 @@
+// Why the search loses no set that's the plan at some budget.
+part of plan
+
+// The buy's cost already buys one that it isn't preferred to.
+spec fn is_matched_by(buy: Buy, other: Buy) -> Bool {
+  other.set.cost <= buy.set.cost and not is_preferred(buy, other)
+}
+
+spec fn is_matched(buy: Buy, buys: [Buy]) -> Bool {
+  any other in buys { is_matched_by(buy, other) }
+}
+
+spec fn is_held(buy: Buy, branches: [Branch]) -> Bool {
+  any branch in branches { branch.holds(buy.set) }
+}
+
+spec fn is_found(buy: Buy, found: Finding?) -> Bool {
+  found is some(finding) and (is_matched_by(buy, finding.buy) or is_held(buy, finding.rest))
+}
+
+// The first buy is free, and each later one costs more and is preferred.
+spec fn is_rising(buys: [Buy]) -> Bool {
+  buys.size > 0 and buys[0].set.cost.units == 0 and is_in_order(buys)
+}
+
+spec fn is_in_order(buys: [Buy]) -> Bool {
+  every j in 0..buys.size {
+    every i in 0..j {
+      buys[i].set.cost < buys[j].set.cost and is_preferred(buys[j], buys[i])
+    }
+  }
+}
+
+spec fn is_ladder(campus: Campus, offer: Offer, buys: [Buy]) -> Bool {
+  is_rising(buys) and every buy in buys { is_possible(campus, offer, buy) }
+}
+
+spec fn loses_nothing(
+  campus: Campus,
+  offer: Offer,
+  buys: [Buy],
+  pending: [Branch],
+  findings: [Finding?],
+) -> Bool {
+  every buy: Buy {
+    if is_possible(campus, offer, buy) {
+      is_matched(buy, buys)
+        or is_held(buy, pending)
+        or any found in findings { is_found(buy, found) }
+    }
+  }
+}
+
+spec fn is_sound_finding(campus: Campus, offer: Offer, found: Finding?) -> Bool {
+  finding = found else return true
+  is_possible(campus, offer, finding.buy)
+    and every branch in finding.rest { offer.is_sound(branch) }
+}
+
+spec fn accounts_for(
+  campus: Campus,
+  offer: Offer,
+  buys: [Buy],
+  branch: Branch,
+  found: Finding?,
+) -> Bool {
+  is_sound_finding(campus, offer, found) and every buy: Buy {
+    if is_possible(campus, offer, buy) and branch.holds(buy.set) {
+      is_matched(buy, buys) or is_found(buy, found)
+    }
+  }
+}
+
+spec fn keeps_the_best(before: [Buy], candidate: Buy, after: [Buy]) -> Bool {
+  is_matched(candidate, after)
+    and (every buy in before { is_matched(buy, after) })
+    and every buy in after {
+      identical(buy, candidate) or any kept in before { identical(kept, buy) }
+    }
+}
+
+proof fn earlier_is_an_order(a: TrenchSet, b: TrenchSet, c: TrenchSet, trench: Int, agreed: Int) {
+  require 0 <= agreed <= trench, a.has(trench), not c.has(trench)
+  require every earlier in 0..trench { a.has(earlier) == c.has(earlier) }
+  require every earlier in 0..agreed { a.has(earlier) == b.has(earlier) }
+  decreases trench - agreed
+  claim has_earlier_trench(a, b) or has_earlier_trench(b, c)
+
+  if agreed < trench and a.has(agreed) == b.has(agreed) {
+    earlier_is_an_order(a, b, c, trench, agreed + 1)
+  } else if a.has(agreed) and not b.has(agreed) {
+    prove has_earlier_trench(a, b)
+  } else {
+    prove b.has(agreed) and not c.has(agreed)
+    prove has_earlier_trench(b, c)
+  }
+}
+
+proof fn preference_is_an_order(a: Buy, b: Buy, c: Buy) {
+  claim if is_preferred(a, c) { is_preferred(a, b) or is_preferred(b, c) }
+
+  chance.exceeds_is_an_order(a.connection, b.connection, c.connection)
+  chance.exceeds_is_an_order(b.connection, c.connection, a.connection)
+  chance.exceeds_is_an_order(c.connection, a.connection, b.connection)
+  chance.exceeds_is_an_order(b.connection, a.connection, c.connection)
+  chance.exceeds_is_an_order(c.connection, b.connection, a.connection)
+  chance.exceeds_is_an_order(a.connection, c.connection, b.connection)
+  prove every trench in 0..a.set.is_dug.size {
+    if a.set.has(trench)
+        and not c.set.has(trench)
+        and (every earlier in 0..trench { a.set.has(earlier) == c.set.has(earlier) }) {
+      has_earlier_trench(a.set, b.set) or has_earlier_trench(b.set, c.set)
+    }
+  } by {
+    earlier_is_an_order(a.set, b.set, c.set, trench, 0)
+  }
+}
+
+proof fn preference_goes_one_way(a: Buy, b: Buy) {
+  about is_preferred(a, b)
+  claim not (is_preferred(a, b) and is_preferred(b, a))
+}
+
+proof fn one_chance(campus: Campus, offer: Offer, a: Buy, b: Buy) {
+  require is_possible(campus, offer, a), is_possible(campus, offer, b), a.set == b.set
+  claim not is_preferred(a, b)
+
+  prove a.connection.places == b.connection.places
+    and a.connection.units.value() == b.connection.units.value()
+}
+
+proof fn set_has_one_chance(campus: Campus, offer: Offer, buy: Buy) {
+  require is_possible(campus, offer, buy)
+  claim every other: Buy {
+    if is_possible(campus, offer, other) and other.set == buy.set { is_matched_by(other, buy) }
+  } by {
+    one_chance(campus, offer, other, buy)
+  }
+}
+
+proof fn empty_set_adds_nothing(offer: Offer, set: TrenchSet, count: Int) {
+  require not set.is_dug.has(true)
+  decreases count
+  claim offer.ducts_among(set, count).size == 0
+
+  if count > 0 { empty_set_adds_nothing(offer, set, count - 1) }
+}
+
+proof fn search_begins(campus: Campus, offer: Offer, buys: [Buy], pending: [Branch]) {
+  require buys.size == 1, is_connection_chance(campus, buys[0].connection)
+  require offer.allows(buys[0].set), not buys[0].set.is_dug.has(true), buys[0].set.cost.units == 0
+  require every set: TrenchSet {
+    if offer.allows(set) and set.is_dug.has(true) {
+      any branch in pending { branch.holds(set) }
+    }
+  }
+
+  claim is_ladder(campus, offer, buys) and loses_nothing(campus, offer, buys, pending, [])
+
+  empty_set_adds_nothing(offer, buys[0].set, offer.trenches.size)
+  prove offer.is_dug_as(campus, campus, buys[0].set)
+  prove is_possible(campus, offer, buys[0])
+  set_has_one_chance(campus, offer, buys[0])
+  prove every set: TrenchSet {
+    if offer.allows(set) and not set.is_dug.has(true) { set == buys[0].set }
+  } by {
+    prove set.is_dug == buys[0].set.is_dug
+    prove set.cost.units == 0
+  }
+}
+
+proof fn batch_loses_nothing(
+  campus: Campus,
+  offer: Offer,
+  buys: [Buy],
+  before: [Branch],
+  pending: [Branch],
+  batch: [Branch],
+  findings: [Finding?],
+) {
+  require loses_nothing(campus, offer, buys, before, []), before == pending + batch
+  require findings.size == batch.size
+  require every at, branch in batch { accounts_for(campus, offer, buys, branch, findings[at]) }
+  claim loses_nothing(campus, offer, buys, pending, findings)
+  claim every found in findings { is_sound_finding(campus, offer, found) }
+}
+
+proof fn match_carries_over(buy: Buy, known: Buy, buys: [Buy]) {
+  require is_matched_by(buy, known), is_matched(known, buys)
+  claim is_matched(buy, buys)
+
+  prove every other in buys {
+    if is_matched_by(known, other) { is_matched_by(buy, other) }
+  } by {
+    preference_is_an_order(buy, known, other)
+  }
+}
+
+proof fn finding_is_absorbed(
+  campus: Campus,
+  offer: Offer,
+  before: [Buy],
+  after: [Buy],
+  pending: [Branch],
+  findings: [Finding?],
+  finding: Finding,
+) {
+  require loses_nothing(campus, offer, before, pending, findings), findings.size > 0
+  require findings[0] is some(first) and identical(first, finding)
+  require keeps_the_best(before, finding.buy, after)
+  claim loses_nothing(campus, offer, after, pending + finding.rest, findings[1..])
+
+  prove every buy: Buy {
+    if is_matched_by(buy, finding.buy) { is_matched(buy, after) }
+  } by {
+    match_carries_over(buy, finding.buy, after)
+  }
+
+  prove every buy: Buy {
+    every known in before {
+      if is_matched_by(buy, known) { is_matched(buy, after) }
+    }
+  } by {
+    match_carries_over(buy, known, after)
+  }
+}
+
+proof fn insertion_is_right(buys: [Buy], candidate: Buy, best: Buy, cheaper: [Buy], dearer: [Buy]) {
+  spec cost = candidate.set.cost
+
+  require is_rising(buys), cost.units >= 0, is_preferred(candidate, best)
+  require buys.last_where(buy => buy.set.cost <= cost) == best
+  require cheaper == buys.filter(buy => buy.set.cost < cost)
+  require dearer == buys.filter(buy => buy.set.cost > cost and is_preferred(buy, candidate))
+
+  claim is_rising(cheaper + [candidate] + dearer)
+  claim keeps_the_best(buys, candidate, cheaper + [candidate] + dearer)
+
+  after = cheaper + [candidate] + dearer
+  prove every buy in buys {
+    if buy.set.cost <= cost { is_preferred(candidate, buy) }
+  } by {
+    prove not is_preferred(buy, best)
+    preference_is_an_order(candidate, buy, best)
+  }
+
+  prove is_in_order(cheaper)
+  prove is_in_order(dearer)
+  prove every low in cheaper {
+    every high in dearer { is_preferred(high, low) }
+  }
+
+  prove is_in_order(after)
+  prove identical(after[cheaper.size], candidate)
+  prove every buy in buys { is_matched(buy, after) }
+}
+
+proof fn only_options_differ(
+  offer: Offer,
+  branch: Branch,
+  set: TrenchSet,
+  ends: [Size],
+  count: Int,
+) {
+  require branch.holds(set),
+    set.is_dug.size == offer.trenches.size,
+    are_ends_of(offer, branch, ends)
+  decreases count
+  claim merging.outside(offer.ducts_among(set, count), ends)
+    == merging.outside(offer.ducts_among(branch.base, count), ends)
+
+  if count > 0 { only_options_differ(offer, branch, set, ends, count - 1) }
+}
+
+spec fn are_ends_of(offer: Offer, branch: Branch, ends: [Size]) -> Bool {
+  every option in branch.options {
+    offer.trenches.get(option) is some(trench)
+      and ends.has(trench.duct.from)
+      and ends.has(trench.duct.to)
+  }
+}
+
+proof fn branch_is_bounded(
+  campus: Campus,
+  offer: Offer,
+  branch: Branch,
+  base: Campus,
+  ends: [Size],
+  ceiling: Chance,
+  cheapest: Euros,
+) {
+  require offer.is_sound(branch), offer.is_dug_as(base, campus, branch.base)
+  require are_ends_of(offer, branch, ends), merging.is_ceiling(ceiling, base, ends)
+  require every option in branch.options { cheapest <= offer.trenches[option].cost }
+  claim every buy: Buy {
+    if is_possible(campus, offer, buy) and branch.holds(buy.set) {
+      not exceeds(buy.connection, ceiling)
+        and buy.set.cost.units >= branch.base.cost.units + cheapest.units
+    }
+  } by {
+    prove offer.allows(buy.set)
+    only_options_differ(offer, branch, buy.set, ends, offer.trenches.size)
+    prove every dug: Campus {
+      if offer.is_dug_as(dug, campus, buy.set) {
+        merging.outside(dug.ducts, ends) == merging.outside(base.ducts, ends)
+      }
+    }
+
+    prove every option in branch.options {
+      if buy.set.has(option) {
+        buy.set.cost.units >= branch.base.cost.units + cheapest.units
+      }
+    } by {
+      trench_sets.could_be_added(offer, branch.base, buy.set, option)
+    }
+  }
+}
+
+proof fn falls_short(best: Buy, ceiling: Chance) {
+  claim every buy: Buy {
+    if exceeds(best.connection, ceiling) and not exceeds(buy.connection, ceiling) {
+      not is_preferred(buy, best)
+    }
+  } by {
+    chance.exceeds_is_an_order(best.connection, buy.connection, ceiling)
+  }
+}
+
+proof fn rung_is_the_plan(campus: Campus, offer: Offer, buys: [Buy], at: Int, other: Buy) {
+  require is_rising(buys), 0 <= at < buys.size, is_matched(other, buys)
+  require other.set.cost.units < end_of_turn(offer, buys, at)
+  claim not is_preferred(other, buys[at])
+
+  prove every i, known in buys {
+    if is_matched_by(other, known) { not is_preferred(other, buys[at]) }
+  } by {
+    prove i <= at
+    preference_is_an_order(other, known, buys[at])
+  }
+}
+
+proof fn search_ends(campus: Campus, offer: Offer, buys: [Buy]) {
+  require is_ladder(campus, offer, buys), loses_nothing(campus, offer, buys, [], [])
+  claim are_best_buys(campus, offer, buys)
+  claim is_unbeaten(buys[buys.size - 1].connection, campus, offer)
+
+  prove every at in 0..buys.size {
+    every other: Buy {
+      if is_possible(campus, offer, other) and other.set.cost.units < end_of_turn(offer, buys, at) {
+        not is_preferred(other, buys[at])
+      }
+    }
+  } by {
+    rung_is_the_plan(campus, offer, buys, at, other)
+  }
+
+  prove every buy in buys { buy.set.cost <= offer.budget }
+}
