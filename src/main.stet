@@ -3,7 +3,7 @@ import cli
 import io
 import system
 import ./campus { Campus, Euros, parse_euros }
-import ./chance { Chance }
+import ./chance { Chance, exceeds }
 import ./connectivity { is_connection_chance }
 import ./counts
 import ./map_file { MapFile, Mistake }
@@ -111,6 +111,16 @@ fn print_report(map: MapFile, options: Options, print: fn([u8]) fails io.Error) 
       and trenches.is_sound(advice.recommended, advice.ranking, today, budget)
   }
 
+  claim before plan_sections(campus, _, offer, _) {
+    campus == map.campus
+      and offer.trenches == map.trenches
+      and offer.rivals == map.rivals
+      and offer.budget == budget_in_force(map, options)
+  }
+
+  // Only --plan pays for the plan, or for judging its cost.
+  claim if not options.plan { plan_sections never called and Offer.survey never called }
+
   claim before report.print_cuts(campus, cuts, total, _, _) {
     campus == map.campus
       and smallest_cuts.are_smallest_cuts(campus, cuts.size, cuts.remaining())
@@ -150,9 +160,29 @@ fn print_report(map: MapFile, options: Options, print: fn([u8]) fails io.Error) 
 
 fn plan_sections(campus: Campus, today: Chance, offer: Offer, ranking: [Appraisal]) -> Text {
   proved require is_connection_chance(campus, today)
+  claim before report.no_plan_helps(budget) {
+    budget == offer.budget and plan.is_unbeaten(today, campus, offer)
+  }
+
+  claim before report.best_plan(offered, best, before, cut_size, cut_total) {
+    offered == offer
+      and before == today
+      and plan.is_plan_within(offer.budget.units, campus, offer, best)
+      and plan.is_unbeaten(best.connection, campus, offer)
+      and exceeds(best.connection, today)
+      and any dug: Campus {
+        offer.is_dug_as(dug, campus, best.set)
+          and smallest_cuts.is_tally_of(dug, cut_size, cut_total.value())
+      }
+  }
+
+  claim before report.budget_table(offered, buys) {
+    offered == offer and plan.are_best_buys(campus, offer, buys)
+  }
 
   buys = plan.best_buys(campus, today, offer, ranking)
   best = buys[buys.size - 1]
+  proof plan.no_lower_is_unbeaten(best.connection, today, campus, offer)
   if not best.connection.is_above(today) { return report.no_plan_helps(offer.budget) }
 
   diagram = sweep.diagram_of(offer.dig(campus, best.set))

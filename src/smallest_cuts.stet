@@ -47,6 +47,13 @@ pub spec fn are_smallest_cuts(campus: Campus, size: Int, listed: [List<Size>]) -
     }
 }
 
+// There are `total` combinations of `size` cuts that separate the kept places, and none of fewer.
+pub spec fn is_tally_of(campus: Campus, size: Int, total: Int) -> Bool {
+  total == combinations(campus, size, false) > 0 and every cuts: SpecSet<Int> {
+    stays_connected(campus, cuts) or cut_count(campus, cuts) >= size
+  }
+}
+
 pub fn find(diagram: Diagram) -> SmallestCuts {
   claim are_smallest_cuts(diagram.campus, result.size, result.remaining())
   claim result.remaining().size == combinations(diagram.campus, result.size, false) > 0

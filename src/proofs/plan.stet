@@ -356,3 +356,14 @@ proof fn search_ends(campus: Campus, offer: Offer, buys: [Buy]) {
 
   prove every buy in buys { buy.set.cost <= offer.budget }
 }
+
+pub proof fn no_lower_is_unbeaten(best: Chance, today: Chance, campus: Campus, offer: Offer) {
+  require is_unbeaten(best, campus, offer)
+  claim exceeds(best, today) or is_unbeaten(today, campus, offer)
+
+  prove every other: Buy {
+    if exceeds(other.connection, today) { exceeds(other.connection, best) or exceeds(best, today) }
+  } by {
+    chance.exceeds_is_an_order(other.connection, best, today)
+  }
+}
