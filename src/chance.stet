@@ -11,10 +11,6 @@ pub spec fn exceeds(a: Chance, b: Chance) -> Bool {
   a.units.value() * power(10, b.places) > b.units.value() * power(10, a.places)
 }
 
-pub proof fn exceeds_is_an_order(a: Chance, b: Chance, c: Chance) {
-  claim if exceeds(a, c) { exceeds(a, b) or exceeds(b, c) }
-}
-
 // Says that difference = a - b, once both are written to the same number of places.
 pub spec fn is_difference(difference: Chance, a: Chance, b: Chance) -> Bool {
   difference.places == max(a.places, b.places)

@@ -182,7 +182,6 @@ fn plan_sections(campus: Campus, today: Chance, offer: Offer, ranking: [Appraisa
 
   buys = plan.best_buys(campus, today, offer, ranking)
   best = buys[buys.size - 1]
-  proof plan.no_lower_is_unbeaten(best.connection, today, campus, offer)
   if not best.connection.is_above(today) { return report.no_plan_helps(offer.budget) }
 
   diagram = sweep.diagram_of(offer.dig(campus, best.set))

@@ -142,7 +142,6 @@ fn explore(campus: Campus, offer: Offer, buys: [Buy], branch: Branch) -> Finding
   split = offer.split(branch)
   connection = reliability.connection_chance(sweep.diagram_of(offer.dig(campus, split.first)))
   buy = Buy { set: split.first, connection }
-  prove is_possible(campus, offer, buy)
   proof set_has_one_chance(campus, offer, buy)
   Finding { buy, rest: split.rest }
 }

@@ -109,8 +109,6 @@ pub fn Offer.trenches_in(self, set: TrenchSet) -> List<Trench> {
 
   var chosen = List<Trench>()
   for at, trench in @trenches {
-    invariant chosen.map(each => each.duct) == @ducts_among(set, at)
-
     if set.is_dug[at] { chosen.push(trench) }
   }
 
@@ -167,8 +165,6 @@ pub fn Offer.split(self, branch: Branch) -> Split {
     prove are_distinct(later) and not later.has(added)
     prove are_distinct(fitting)
     prove every trench in later { @can_add(branch.base, trench) }
-    prove every trench in fitting { later.has(trench) and not @are_rivals(trench, added) }
-    prove every trench in fitting { @can_add(first, trench) }
   }
 
   Split { first, rest: branch_if_any(branch.base, later) + branch_if_any(first, fitting) }

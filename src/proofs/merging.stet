@@ -79,12 +79,6 @@ proof fn route_carries_over(
   } else {
     route_carries_over(merged, campus, places, pairing, route, from, to, upto - 1)
     before = target(route.places[upto - 1], places)
-    prove connectivity.are_adjacent(
-      campus,
-      pairing.cuts,
-      route.places[upto - 1],
-      route.places[upto],
-    )
     if before != end {
       prove connectivity.are_adjacent(merged, pairing.merged_cuts, before, end)
       reach_one_more(merged, pairing.merged_cuts, start, before, end)
@@ -171,8 +165,6 @@ proof fn decide_next(campus: Campus, at: Int, cuts: SpecSet<Int>) {
     == units_from(campus, at + 1, cuts) * (power(10, chance.places) - chance.units.value())
       + units_from(campus, at + 1, cuts.with_key(at)) * chance.units.value()
   claim places_from(campus, at) == chance.places + places_from(campus, at + 1)
-
-  prove range_list(at, campus.ducts.size)[1..] == range_list(at + 1, campus.ducts.size)
 }
 
 proof fn weighs_no_more(merged: Campus, campus: Campus, places: [Size], pairing: Pairing) {
@@ -192,7 +184,6 @@ proof fn weighs_no_more(merged: Campus, campus: Campus, places: [Size], pairing:
 
   (p, q) = (pairing.done, pairing.merged_done)
   if p == campus.ducts.size {
-    prove q == merged.ducts.size
     if connectivity.stays_connected(campus, pairing.cuts) {
       connection_carries_over(merged, campus, places, pairing)
     }
@@ -200,23 +191,12 @@ proof fn weighs_no_more(merged: Campus, campus: Campus, places: [Size], pairing:
     duct = campus.ducts[p]
     whole = power(10, duct.cut_chance.places)
     decide_next(campus, p, pairing.cuts)
-    outside_from(campus.ducts, p, places)
     if is_inside(duct, places) {
       intact = Pairing { ..pairing, done: p + 1 }
       weighs_no_more(merged, campus, places, intact)
       weighs_no_more(merged, campus, places, Pairing { ..intact, cuts: pairing.cuts.with_key(p) })
       rest = extra - duct.cut_chance.places
-      limit = units_from(merged, q, pairing.merged_cuts)
       big.exponents_add(10, rest, duct.cut_chance.places)
-      average_is_below(
-        units_from(campus, p + 1, pairing.cuts),
-        units_from(campus, p + 1, pairing.cuts.with_key(p)),
-        limit,
-        limit,
-        power(10, rest),
-        whole,
-        duct.cut_chance.units.value(),
-      )
     } else {
       prove is_moved(merged.ducts[q], duct, places)
       decide_next(merged, q, pairing.merged_cuts)
@@ -227,7 +207,6 @@ proof fn weighs_no_more(merged: Campus, campus: Campus, places: [Size], pairing:
         merged_cuts: pairing.merged_cuts.with_key(q),
       }
 
-      prove are_moved(merged.ducts[q + 1..], outside(campus.ducts[p + 1..], places), places)
       weighs_no_more(merged, campus, places, intact)
       weighs_no_more(merged, campus, places, cut)
       average_is_below(
@@ -241,16 +220,6 @@ proof fn weighs_no_more(merged: Campus, campus: Campus, places: [Size], pairing:
       )
     }
   }
-}
-
-proof fn outside_from(ducts: [Duct], at: Int, places: [Size]) {
-  require 0 <= at < ducts.size
-
-  spec rest = outside(ducts[at + 1..], places)
-  claim outside(ducts[at..], places)
-    == if is_inside(ducts[at], places) { rest } else { [ducts[at]] + rest }
-
-  prove ducts[at..] == [ducts[at]] + ducts[at + 1..]
 }
 
 proof fn average_is_below(

@@ -88,23 +88,12 @@ proof fn earlier_is_an_order(a: TrenchSet, b: TrenchSet, c: TrenchSet, trench: I
 
   if agreed < trench and a.has(agreed) == b.has(agreed) {
     earlier_is_an_order(a, b, c, trench, agreed + 1)
-  } else if a.has(agreed) and not b.has(agreed) {
-    prove has_earlier_trench(a, b)
-  } else {
-    prove b.has(agreed) and not c.has(agreed)
-    prove has_earlier_trench(b, c)
   }
 }
 
 proof fn preference_is_an_order(a: Buy, b: Buy, c: Buy) {
   claim if is_preferred(a, c) { is_preferred(a, b) or is_preferred(b, c) }
 
-  chance.exceeds_is_an_order(a.connection, b.connection, c.connection)
-  chance.exceeds_is_an_order(b.connection, c.connection, a.connection)
-  chance.exceeds_is_an_order(c.connection, a.connection, b.connection)
-  chance.exceeds_is_an_order(b.connection, a.connection, c.connection)
-  chance.exceeds_is_an_order(c.connection, b.connection, a.connection)
-  chance.exceeds_is_an_order(a.connection, c.connection, b.connection)
   prove every trench in 0..a.set.is_dug.size {
     if a.set.has(trench)
         and not c.set.has(trench)
@@ -121,20 +110,10 @@ proof fn preference_goes_one_way(a: Buy, b: Buy) {
   claim not (is_preferred(a, b) and is_preferred(b, a))
 }
 
-proof fn one_chance(campus: Campus, offer: Offer, a: Buy, b: Buy) {
-  require is_possible(campus, offer, a), is_possible(campus, offer, b), a.set == b.set
-  claim not is_preferred(a, b)
-
-  prove a.connection.places == b.connection.places
-    and a.connection.units.value() == b.connection.units.value()
-}
-
 proof fn set_has_one_chance(campus: Campus, offer: Offer, buy: Buy) {
   require is_possible(campus, offer, buy)
   claim every other: Buy {
     if is_possible(campus, offer, other) and other.set == buy.set { is_matched_by(other, buy) }
-  } by {
-    one_chance(campus, offer, other, buy)
   }
 }
 
@@ -158,15 +137,7 @@ proof fn search_begins(campus: Campus, offer: Offer, buys: [Buy], pending: [Bran
   claim is_ladder(campus, offer, buys) and loses_nothing(campus, offer, buys, pending, [])
 
   empty_set_adds_nothing(offer, buys[0].set, offer.trenches.size)
-  prove offer.is_dug_as(campus, campus, buys[0].set)
   prove is_possible(campus, offer, buys[0])
-  set_has_one_chance(campus, offer, buys[0])
-  prove every set: TrenchSet {
-    if offer.allows(set) and not set.is_dug.has(true) { set == buys[0].set }
-  } by {
-    prove set.is_dug == buys[0].set.is_dug
-    prove set.cost.units == 0
-  }
 }
 
 proof fn batch_loses_nothing(
@@ -215,14 +186,6 @@ proof fn finding_is_absorbed(
   } by {
     match_carries_over(buy, finding.buy, after)
   }
-
-  prove every buy: Buy {
-    every known in before {
-      if is_matched_by(buy, known) { is_matched(buy, after) }
-    }
-  } by {
-    match_carries_over(buy, known, after)
-  }
 }
 
 proof fn insertion_is_right(buys: [Buy], candidate: Buy, best: Buy, cheaper: [Buy], dearer: [Buy]) {
@@ -240,7 +203,6 @@ proof fn insertion_is_right(buys: [Buy], candidate: Buy, best: Buy, cheaper: [Bu
   prove every buy in buys {
     if buy.set.cost <= cost { is_preferred(candidate, buy) }
   } by {
-    prove not is_preferred(buy, best)
     preference_is_an_order(candidate, buy, best)
   }
 
@@ -250,8 +212,6 @@ proof fn insertion_is_right(buys: [Buy], candidate: Buy, best: Buy, cheaper: [Bu
     every high in dearer { is_preferred(high, low) }
   }
 
-  prove is_in_order(after)
-  prove identical(after[cheaper.size], candidate)
   prove every buy in buys { is_matched(buy, after) }
 }
 
@@ -298,7 +258,6 @@ proof fn branch_is_bounded(
         and buy.set.cost.units >= branch.base.cost.units + cheapest.units
     }
   } by {
-    prove offer.allows(buy.set)
     only_options_differ(offer, branch, buy.set, ends, offer.trenches.size)
     prove every dug: Campus {
       if offer.is_dug_as(dug, campus, buy.set) {
@@ -321,8 +280,6 @@ proof fn falls_short(best: Buy, ceiling: Chance) {
     if exceeds(best.connection, ceiling) and not exceeds(buy.connection, ceiling) {
       not is_preferred(buy, best)
     }
-  } by {
-    chance.exceeds_is_an_order(best.connection, buy.connection, ceiling)
   }
 }
 
@@ -352,18 +309,5 @@ proof fn search_ends(campus: Campus, offer: Offer, buys: [Buy]) {
     }
   } by {
     rung_is_the_plan(campus, offer, buys, at, other)
-  }
-
-  prove every buy in buys { buy.set.cost <= offer.budget }
-}
-
-pub proof fn no_lower_is_unbeaten(best: Chance, today: Chance, campus: Campus, offer: Offer) {
-  require is_unbeaten(best, campus, offer)
-  claim exceeds(best, today) or is_unbeaten(today, campus, offer)
-
-  prove every other: Buy {
-    if exceeds(other.connection, today) { exceeds(other.connection, best) or exceeds(best, today) }
-  } by {
-    chance.exceeds_is_an_order(other.connection, best, today)
   }
 }

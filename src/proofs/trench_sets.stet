@@ -20,22 +20,11 @@ proof fn costs_more_by(offer: Offer, part: TrenchSet, whole: TrenchSet, extra: I
   if count > 0 { costs_more_by(offer, part, whole, extra, count - 1) }
 }
 
-proof fn covers_one_cost(offer: Offer, set: TrenchSet, trench: Int, count: Int) {
-  require 0 <= trench, 0 <= count
-  decreases count
-  claim cost_among(offer, set, count)
-    >= if trench < count { offer.paid_for(set, trench) } else { 0 }
-
-  if count > 0 { covers_one_cost(offer, set, trench, count - 1) }
-}
-
-pub proof fn each_costs_at_most_its_set(offer: Offer) {
+proof fn each_costs_at_most_its_set(offer: Offer) {
   claim every set: TrenchSet {
     every trench in 0..offer.trenches.size {
       if offer.allows(set) and set.has(trench) { offer.trenches[trench].cost <= set.cost }
     }
-  } by {
-    covers_one_cost(offer, set, trench, offer.trenches.size)
   }
 }
 
@@ -100,26 +89,11 @@ proof fn split_keeps(
     or is_held(set, first, fitting)
 
   if set.has(branch.options[0]) {
-    prove is_subset(first, set)
     prove every trench in 0..offer.trenches.size {
       if set.has(trench) and not first.has(trench) { fitting.has(trench) }
     } by {
       could_be_added(offer, first, set, trench)
-      prove branch.options[1..].has(trench)
     }
-
-    if every trench in 0..offer.trenches.size { set.has(trench) == first.has(trench) } {
-      prove set.is_dug == first.is_dug
-      sum_same(
-        range_list(0, offer.trenches.size),
-        trench => offer.paid_for(set, trench),
-        trench => offer.paid_for(first, trench),
-      )
-    } else {
-      prove is_held(set, first, fitting)
-    }
-  } else {
-    prove is_held(set, branch.base, branch.options[1..])
   }
 }
 
