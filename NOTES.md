@@ -24,7 +24,7 @@ None.
 - "What each budget buys" has each set that would be the plan at some budget from zero up to mine, once, cheapest first. Digging nothing gets no row, but free trenches that help get one at €0.00.
 - With `--plan` and no budget, the plan says that no budget was given, even if the map has no trenches.
 - "Smallest cuts with it" counts the plan's trenches as ducts. `--max-cuts` doesn't affect it.
-- An `either` line with fewer than two names, a repeated name, or a name that isn't a trench's is a mistake, with or without `--plan`. The same line may be given twice. A mistake in a duct, trench or budget line is reported ahead of one in an `either` line.
+- An `either` line with fewer than two names, a repeated name, or a name that isn't a trench's is a mistake, with or without `--plan`. The same line may be given twice. A mistake in any other line is reported ahead of it, except for a kept place that nothing reaches.
 - No map is refused for its size. One that's estimated to be costly, by its length or its width, today or with any one trench, gets a warning. With `--plan`, so does one whose plan is estimated to be costly. That's at most one line on standard error, given before the long work begins, and it changes neither the report nor the exit code.
 - A trench that costs exactly the budget is affordable. With no budget, the trenches are ranked but none is recommended.
 - Of trenches that help equally, the cheaper comes first, and then the earlier in the map. They share a rank only if their improvements are exactly equal.

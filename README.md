@@ -2,7 +2,7 @@
 
 Counts the combinations of duct cuts that separate the buildings of a data center campus, and ranks proposed trenches by exactly how much they help.
 
-Give it a map of the ducts, each one's chance of being cut, and the places that must stay connected. It prints the exact connection chance, the connected and separated cases for each number of cuts, the best trench within budget, and the smallest separating cuts.
+Give it a map of the ducts, each one's chance of being cut, and the places that must stay connected. It prints the exact connection chance, the connected and separated cases for each number of cuts, the best trench within budget, and the smallest separating cuts. With `--plan`, it also finds the best set of trenches for the budget.
 
 ## Running it
 
@@ -109,6 +109,16 @@ That's only a guess. It ignores how many places are kept, how long the chances a
 | 13 places, each joined to every other | 78 | 0 | 30 s | 1.5 GB |
 | A ring | 10,000 | 0 | 28 s | 200 MB |
 
+The plan is exact for any number of trenches. Each set that it tries takes a sweep, but it rules most out in groups: if the ends of some trenches were all one place, and the chance still fell short of what their price already buys, no choice among them can win. That works best when ducts are seldom cut. At worst, every allowed set is tried. These are with `--plan`, 12 kept places, and a budget of the three dearest trenches:
+
+| Map | Ducts | Trenches | Allowed sets | Time | Memory |
+|-|-:|-:|-:|-:|-:|
+| 60 scattered places, like costs (20 maps) | 100 | 20 | 1,350 | up to 2 s | 30 MB |
+| One of those, with every chance at 50% | 100 | 20 | 1,350 | 8 s | 60 MB |
+| 60 scattered places, costs of €15,000 to €140,000 (20 maps) | 100 | 20 | tens of thousands | up to 22 s | 200 MB |
+| 60 scattered places, like costs | 100 | 100 | 166,750 | 4 s | 40 MB |
+| 100 scattered places, like costs | 172 | 20 | 1,350 | 75 s | 900 MB |
+
 ## What's proved and what's tested
 
 **Proved,** for every map and every run that finishes:
@@ -120,22 +130,29 @@ That's only a guess. It ignores how many places are kept, how long the chances a
 - Every proposed trench is in the ranking once, with the exact chance of the map with that trench dug. Its improvement is exactly that chance minus today's.
 - The ranking has the greatest improvement first, and of two equal ones the cheaper.
 - The recommended trench is affordable and improves the chance, and no other affordable one improves it more. None is recommended only if no affordable one helps.
+- The plan's cost is the total of its trenches', and is within the budget. It never has two trenches from one `either` line. It improves the chance, and no other allowed set gives a higher one, or wins a tie with it. The report says that no set helps only if none does.
+- The sets that the table is made from rise in cost from zero. Each is the plan at every budget from its own cost until the next one's, and the last is the plan at yours.
+- The chance of the plan, and of each of those sets, is exactly that of the map with just those trenches dug. The plan's improvement is exactly its chance minus today's, and the size and number of its smallest cuts are those of that map.
+- Without `--plan`, no sets are counted or searched.
 
 The proofs begin with the map and the budget as they've been read, and end where these answers are handed to the code that prints them. They rely on the claims of Stet's own libraries, including its big numbers. They don't say that a run finishes, or how much time and memory it takes.
 
-**Checked on every run,** which stops if one fails: the order chosen for the sweep has each duct once, the sweep settles every combination, no chance is above 1, and no trench lowers the chance. All the proofs about the sweep's answers rest on the first two checks. That they pass is only tested.
+**Checked on every run,** which stops if one fails: the order chosen for the sweep has each duct once, the sweep settles every combination, no chance is above 1, and no trench or plan lowers the chance. All the proofs about the sweep's answers rest on the first two checks. That they pass is only tested.
 
 **Only tested:**
-- Reading the map and the options, and which budget applies.
+- Reading the map, including its `either` lines, and the options, and which budget applies.
 - Refusing any other mistake, which mistake is reported, its message, line number and exit code, and that a sound map is accepted.
 - The rank numbers, the order of trenches that tie on both improvement and cost, and which of two equally good trenches is recommended.
-- Printing: that each section appears, the digits, the rounding, the names, which figure goes where, and cutting the list short for `--max-cuts`.
+- Printing: that each section appears, the digits, the rounding, the names, which figure goes where, that digging nothing gets no row, and cutting the list short for `--max-cuts`.
 - That the order of the sweep keeps the boundary narrow, and the warning of a costly map.
+- That `either` lines and `--plan` leave the rest of the report as it is.
 
 The tests compare the whole report with a plain search of every combination, on small drawn maps with chances of up to 24 digits. On drawn maps of about 30 to 100 places with few kept, they check sampled verdicts and cuts by flooding the ducts, and the exact chance by reducing the map to a small one. A script checks known answers on grids of up to 180 ducts and a ring of 1,000, and that a 10 by 30 grid gets its warning before the long work.
 
+The plan is compared with a plain search of every set at every budget, on small drawn maps. A script checks that it takes under a minute on 60 places and 20 trenches, with like and unlike costs, and that forty affordable trenches get the warning at once.
+
 ## The code
 
-src/sweep.stet builds the decision diagram of src/diagram.stet, in the order that src/ordering.stet chooses. The modules counts, reliability and smallest_cuts read their answers from it, and trenches builds one for each proposal. src/model.tests is the plain search that the tests compare with. NOTES.md has the rules, and the decisions made where the spec is silent.
+src/sweep.stet builds the decision diagram of src/diagram.stet, in the order that src/ordering.stet chooses. The modules counts, reliability and smallest_cuts read their answers from it, and trenches builds one for each proposal. src/plan.stet searches the allowed sets of src/trench_sets.stet, and rules some out by the ceilings of src/merging.stet. src/model.tests is the plain search that the tests compare with. NOTES.md has the rules, and the decisions made where the spec is silent.
 
-To review what's proved, start with src/connectivity.stet, which defines routes, counts and the chance without any sweep, and then read the claims on `print_report` in src/main.stet. The lemmas are in src/proofs/.
+To review what's proved, start with src/connectivity.stet, which defines routes, counts and the chance without any sweep, and then read the claims on `print_report` and `plan_sections` in src/main.stet. The lemmas are in src/proofs/.

@@ -22,10 +22,10 @@ const costly_width = 11
 // From about this estimate, a run can take a gigabyte, even if its boundary is narrower.
 const costly_estimate = 20e9
 
-// A plan can take a minute from about this many allowed sets, even on a small map.
+// This many allowed sets are taken to be costly on any map, so that counting them can stop early.
 const costly_set_count = 100_000
 
-// So it can from about this sum of their estimates, if few of them can be ruled out.
+// From about this sum of the sets' estimates, a plan can take a minute if few are ruled out.
 const costly_plan_estimate = 5e12
 
 // Counts the combinations of duct cuts that separate a campus, and ranks proposed trenches.
