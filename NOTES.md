@@ -1,7 +1,7 @@
 # Notes
 
 ## Open questions about the spec
-None.
+- Should `--keep` accept a place that no duct or trench reaches? The ticket lets a name come from any `place` line, but rule 7 gives no report for such a kept place. For now rule 7 wins, and the run is refused as the edited map would be: with exit code 1, and the line that declares the place.
 
 ## Rules that must always hold
 1. A combination of cuts counts as connected exactly when every place that I asked to keep can still reach the others. A cut duct carries nothing: all its fibers fail together.
@@ -10,10 +10,12 @@ None.
 4. Every cut that's listed separates my places, no fewer ducts would, and none of that size is left out without saying so.
 5. The recommended trench is affordable, and no other affordable candidate improves the chance more.
 6. A mistake in my map is refused with its line number, and never read as some other map.
-7. A map in which no duct or trench reaches one of my kept places is refused, and never gets a report.
+7. A map in which no duct or trench reaches one of my kept places is refused, and never gets a report. That goes for a place that I name with `--keep` too.
 8. The plan is within my budget and never has two trenches from one `either` line, and no other allowed set gives a higher chance.
 9. Every chance shown for a set is that of my map with just those trenches dug.
 10. Without `--plan`, none of the plan's work is done, and `either` lines change neither the report nor the warning.
+11. With `--keep`, every chance, count, cut, recommendation and plan is for just the places that I named.
+12. Without `--keep`, the report and the warning are for the places on the map's `keep` lines.
 
 ## Other rules
 - Ducts are cut independently of each other. Two that one digger would cut together should be entered as one duct, or the chance comes out too hopeful.
@@ -31,7 +33,10 @@ None.
 - The counts and the smallest cuts are of today's ducts, without any trench. They ignore the chances, so a duct whose chance is 0 or 1 counts like any other.
 - The smallest cuts come in the order that the sweep finds them, with each one's ducts in the map's order.
 - A map whose kept places are already apart isn't a mistake, so long as each has a duct or a trench, of any cost and chance. Its chance is 0, and trenches may still join it up.
-- A kept place that nothing reaches is reported only if the map has no other mistake. Of several, the first in the map is named, with the keep line that declares it.
+- A kept place that nothing reaches is reported only if the map has no other mistake. Of several, the first in the map is named, with the line that declares it.
+- A map has to be sound as it's written, even with `--keep`. So its `keep` lines still need two places, each with a duct or a trench, whether or not I name them.
+- With `--keep`, the first of these is reported: a lone or repeated name, which is refused before the map is read, then a mistake in the map, then the first unknown name that I gave, then a named place that nothing reaches.
+- `--keep` takes the next argument as one name, even if it starts with a dash or has a comma.
 - Two ducts may join the same places, but a duct can't start and end at one place. A trench joins places that the map declares.
 - No two ducts or trenches share a name. Names are compared exactly as they're spelled, including case and accents.
 - An amount with a comma, a sign or more than two decimals is refused, so "48.000" is never read as 48 euros. So is one above 92 quadrillion euros.
