@@ -10,6 +10,7 @@ pub data MapFile {
   trenches: List<Trench>,
   rivals: List<Set<Size>> = [],
   budget: Euros?,
+  place_line_numbers: List<Int> = [],  // The line that declares each place.
 }
 
 spec fn is_end_of(ducts: [Duct], place: Int) -> Bool {
@@ -75,15 +76,41 @@ pub fn parse(text: Str) -> MapFile {
     fail Mistake { line_number: none, message: "the map has to keep at least two places" }
   }
 
-  map = MapFile { campus, trenches: reader.trenches, rivals: reader.rivals, budget: reader.budget }
-  if first_unreached_kept(map) is some(place) {
-    fail Mistake {
-      line_number: reader.place_line_numbers[place],
-      message: "no duct or trench reaches the kept place '{map.campus.places[place].name}'",
-    }
+  map = MapFile {
+    campus,
+    trenches: reader.trenches,
+    rivals: reader.rivals,
+    budget: reader.budget,
+    place_line_numbers: reader.place_line_numbers,
   }
 
+  check_kept_are_reached(map)
   map
+}
+
+pub data UnknownPlace { name: Text }
+
+// Returns the map as if its keep lines had just these names, and its place lines all the rest.
+pub fn keeping_only(take map: MapFile, names: [Text]) -> MapFile {
+  declared = Set.of(map.campus.places.map(place => place.name))
+  for name in names {
+    if not declared.has(name) { fail UnknownPlace { name } }
+  }
+
+  named = Set.of(names)
+  for edit place in map.campus.places { place.is_kept = named.has(place.name) }
+
+  // A place line may declare a place that nothing reaches, which is only a mistake once it's kept.
+  check_kept_are_reached(map)
+  map
+}
+
+fn check_kept_are_reached(map: MapFile) {
+  place = first_unreached_kept(map) else return
+  fail Mistake {
+    line_number: map.place_line_numbers[place],
+    message: "no duct or trench reaches the kept place '{map.campus.places[place].name}'",
+  }
 }
 
 fn first_unreached_kept(map: MapFile) -> Size? {
