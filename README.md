@@ -10,8 +10,9 @@ Give it a map of the ducts, each one's chance of being cut, and the places that 
     tmp/fibercuts examples/liffey.map
     tmp/fibercuts examples/liffey.map --budget 150000 --max-cuts 3
     tmp/fibercuts examples/liffey.map --budget 100000 --plan
+    tmp/fibercuts examples/liffey.map --keep hall-b --keep gate-north
 
-`--budget` replaces the map's budget. `--max-cuts` shortens the list of smallest cuts, which can be very long. A map named `-` is read from standard input. The first run prints this, with part of the table left out here:
+`--budget` replaces the map's budget, and `--keep` the places that must stay connected. `--max-cuts` shortens the list of smallest cuts, which can be very long. A map named `-` is read from standard input. The first run prints this, with part of the table left out here:
 
     Map: 10 places and 13 ducts
     Must stay connected: hall-a hall-b hall-c gate-north gate-south
@@ -49,6 +50,12 @@ Give it a map of the ducts, each one's chance of being cut, and the places that 
       south-drive canal-bank
 
 It exits with 1 for a mistake in the map, 2 for a wrong command line or a file that can't be read, and 3 if output was lost. If its reader stops early, as `head` does, it exits quietly with 141.
+
+## Asking about a few places
+
+Give `--keep NAME` once for each of two or more places. For that run they're the ones that must stay connected, in place of those on the map's `keep` lines, and every chance, count, cut, recommendation and plan is for just them. Routes may still pass through the others. So with `--keep hall-b --keep gate-north`, the sample's best trench is north-spur, and south-spur comes last.
+
+The names may come from `keep` or `place` lines, and are spelled exactly as there. The report lists them in the map's order. A lone name, a repeated one or one that isn't a place is a wrong command line. A map that's refused without `--keep` is refused with it too. So is one in which no duct or trench reaches a place that you name.
 
 ## The plan
 

@@ -6,7 +6,7 @@ import ./campus { Campus, Euros, parse_euros }
 import ./chance { Chance, exceeds }
 import ./connectivity { is_connection_chance }
 import ./counts
-import ./map_file { MapFile, Mistake }
+import ./map_file { MapFile, Mistake, UnknownPlace }
 import ./ordering
 import ./plan
 import ./reliability
@@ -30,22 +30,44 @@ const costly_plan_estimate = 5e12
 
 // Counts the combinations of duct cuts that separate a campus, and ranks proposed trenches.
 data Options {
-  map: cli.FileOrDash,  // the map, or - for standard input
-  budget: Budget?,      // the most that may be spent, in place of the map's budget
-  plan: Bool,           // also find the best set of trenches for the budget
-  max_cuts: Size?,      // list at most N of the smallest cuts, and not all of them
+  map: cli.FileOrDash,      // the map, or - for standard input
+  keep: List<cli.AnyText>,  // keep just these places connected; give it once for each
+  budget: Budget?,          // the most that may be spent, in place of the map's budget
+  plan: Bool,               // also find the best set of trenches for the budget
+  max_cuts: Size?,          // list at most N of the smallest cuts, and not all of them
 }
 
 Options is cli.Cli {
-  map as "MAP", budget as "--budget EUROS", max_cuts as "--max-cuts N"
+  map as "MAP", keep as "--keep NAME", budget as "--budget EUROS", max_cuts as "--max-cuts N"
 }
 
 type Budget = Text
   where parse_euros(it) is not none, "has to be an amount such as 48000 or 48000.50"
 
+fn Options.kept_names(self) -> List<Text> { @keep.map(name => name.text()) }
+
+// Returns what's wrong with the names of --keep, as far as that can be told without the map.
+fn keep_problem(names: [Text]) -> Text? {
+  if names is [only] {
+    return "names only '{only}', and has to be given for two places or more"
+  }
+
+  var seen = Set<Text>()
+  for name in names {
+    if seen.has(name) { return "names '{name}' twice" }
+    seen.add(name)
+  }
+
+  none
+}
+
 fn read_map(source: cli.FileOrDash) -> MapFile {
   bytes = io.reader_or_stdin(source.path()).read_all()
   map_file.parse(map_file.decode(bytes))
+}
+
+fn map_in_force(take written: MapFile, names: [Text]) -> MapFile {
+  if names.is_empty() { written } else { map_file.keeping_only(written, names) }
 }
 
 fn budget_in_force(map: MapFile, options: Options) -> Euros? {
@@ -196,9 +218,12 @@ fn report_error(exit_code: u8, message: Str) -> u8 {
 
 fn main() -> u8 {
   options = cli.read<Options>("fibercuts") catch e { return cli.report(e) }
-  map = read_map(options.map) catch e {
+  names = options.kept_names()
+  if keep_problem(names) is some(problem) { return report_error(2, "--keep: {problem}") }
+  map = map_in_force(read_map(options.map), names) catch e {
     return match e {
       Mistake(mistake) => report_error(1, mistake.text())
+      UnknownPlace(place) => report_error(2, "--keep: the map has no place named '{place.name}'")
       io.Error(error) => report_error(2, "{error}")
     }
   }
