@@ -1136,3 +1136,32 @@ test "every figure in the plan is the model's" (seed: u64) with scenarios {
       == expected_plan(map.campus, offer)
   })
 }
+
+test "--keep gives what the map would if it were edited to keep those places" (seed: u64)
+    with scenarios {
+  set_time_limit(120s)
+  var rng = random.new(seed), map = random_map(edit rng)
+  map.rivals = if map.trenches.size > 1 { [Set.of([Size(0), 1])] } else { [] }
+
+  // The map has to be sound as it's written, but a place that's named may have no duct or trench.
+  for place in unreached_kept(map) { map.campus.places[place].is_kept = false }
+  for end in [map.trenches[0].duct.from, map.trenches[0].duct.to] {
+    map.campus.places[end].is_kept = true
+  }
+
+  var names = map.campus.places.map(place => place.name)
+  rng.shuffle(edit names)
+  names.truncate(rng.between(2, names.size))
+  var edited = copy map
+  for edit place in edited.campus.places { place.is_kept = names.has(place.name) }
+
+  // With the same draws, the two texts have their lines in the same order.
+  var same_rng = copy rng
+  input = map_text(edit rng, map, Euros.units(100))
+  edited_input = map_text(edit same_rng, edited, Euros.units(100))
+  others = ["--plan", "--budget 2.50", "--max-cuts 1"].filter(_ => rng.below(2) == 0).join(" ")
+  with_tool(() => {
+    expect run_command("- {others} --keep {names.join(" --keep ")}", input: input)
+      == run_command("- {others}", input: edited_input)
+  })
+}

@@ -39,6 +39,11 @@ expect_line out '^  Connected, exactly: +0\.5$'
 expect_line out '^Recommended within .*: direct,'
 expect_line out '^  Improvement, exactly: +0\.45$'
 
+# The same crossing can be asked of a map that keeps every place.
+grid 8 9 . 0 | "$PROGRAM" - --keep 0/8 --keep 0/0 > out
+expect_line out '^Must stay connected: 0/0 0/8$'
+expect_line out '^  Connected, exactly: +0\.5$'
+
 # An 8 by 8 grid with its corners kept is cheap, and gets no warning.
 grid 8 8 '^[07]/[07]$' 0.5 | "$PROGRAM" - > out 2> err
 test ! -s err

@@ -56,6 +56,13 @@ campus 20 31 40 > site.map
 check_plan 't3 t6 t14'
 test ! -s err
 
+# The plan for two places, one from each kind of line, is that of a map that keeps just those.
+timeout 60 "$PROGRAM" site.map --plan --budget 120000 --keep 37 --keep 5 > out
+awk '$1 == "keep" || $1 == "place" { $1 = ($2 == 5 || $2 == 37 ? "keep" : "place") } { print }' site.map \
+  | "$PROGRAM" - --plan --budget 120000 > edited
+expect_line out '^Plan within .*, for '
+cmp out edited
+
 # With unlike costs, the price of the three dearest trenches buys many more of the cheap ones.
 campus 20 15 140 > site.map
 check_plan 't2 t3 t9 t14 t17'
