@@ -55,7 +55,7 @@ It exits with 1 for a mistake in the map, 2 for a wrong command line or a file t
 
 Give `--keep NAME` once for each of two or more places. For that run they're the ones that must stay connected, in place of those on the map's `keep` lines, and every chance, count, cut, recommendation and plan is for just them. Routes may still pass through the others. So with `--keep hall-b --keep gate-north`, the sample's best trench is north-spur, and south-spur comes last.
 
-The names may come from `keep` or `place` lines, and are spelled exactly as there. The report lists them in the map's order. A lone name, a repeated one or one that isn't a place is a wrong command line. A map that's refused without `--keep` is refused with it too. So is one in which no duct or trench reaches a place that you name.
+The names may come from `keep` or `place` lines, and are spelled exactly as there. The report lists them in the map's order. A lone name, a repeated one or one that isn't a place is a wrong command line. A map that's refused without `--keep` is refused with it too. So is one in which no duct or trench reaches a place that you name, with exit code 1.
 
 ## The plan
 
@@ -129,6 +129,8 @@ The plan is exact for any number of trenches. Each set that it tries takes a swe
 ## What's proved and what's tested
 
 **Proved,** for every map and every run that finishes:
+- With `--keep`, the kept places in all that follows are exactly the named ones, and nothing else in the map changes. Without it, the map is used just as it was read.
+- There's no report if `--keep` gives just one name, repeats one, or gives one that isn't a place in the map.
 - A map gets a report only if each kept place is an end of some duct or trench. The search for one that isn't finds the first such place in the map, and finds none if there's none.
 - The sweep takes each duct once. It counts a combination of cuts as connected exactly when each kept place has a route of uncut ducts to every other.
 - Each count is exactly the number of connected or separated combinations of the map's ducts with that many cuts. The two sum to the number of ways to choose those ducts.
@@ -142,13 +144,13 @@ The plan is exact for any number of trenches. Each set that it tries takes a swe
 - The chance of the plan, and of each of those sets, is exactly that of the map with just those trenches dug. The plan's improvement is exactly its chance minus today's, and the size and number of its smallest cuts are those of that map.
 - Without `--plan`, no sets are counted or searched.
 
-The proofs begin with the map and the budget as they've been read, and end where these answers are handed to the code that prints them. They rely on the claims of Stet's own libraries, including its big numbers. They don't say that a run finishes, or how much time and memory it takes.
+The proofs begin with the map, the names and the budget as they've been read, and end where these answers are handed to the code that prints them. They rely on the claims of Stet's own libraries, including its big numbers. They don't say that a run finishes, or how much time and memory it takes.
 
 **Checked on every run,** which stops if one fails: the order chosen for the sweep has each duct once, the sweep settles every combination, no chance is above 1, and no trench or plan lowers the chance. All the proofs about the sweep's answers rest on the first two checks. That they pass is only tested.
 
 **Only tested:**
 - Reading the map, including its `either` lines, and the options, and which budget applies.
-- Refusing any other mistake, which mistake is reported, its message, line number and exit code, and that a sound map is accepted.
+- Refusing any other mistake, which mistake is reported, its message, line number and exit code, and that a sound map is accepted. The messages and exit codes of `--keep`'s refusals, and which comes first.
 - The rank numbers, the order of trenches that tie on both improvement and cost, and which of two equally good trenches is recommended.
 - Printing: that each section appears, the digits, the rounding, the names, which figure goes where, that digging nothing gets no row, and cutting the list short for `--max-cuts`.
 - That the order of the sweep keeps the boundary narrow, and the warning of a costly map.
@@ -158,8 +160,10 @@ The tests compare the whole report with a plain search of every combination, on 
 
 The plan is compared with a plain search of every set at every budget, on small drawn maps. A script checks that it takes under a minute on 60 places and 20 trenches, with like and unlike costs, and that forty affordable trenches get the warning at once.
 
+A run with `--keep` is compared with that of the map edited to keep those places, on small drawn maps, and in a script on 60 places with `--plan`.
+
 ## The code
 
 src/sweep.stet builds the decision diagram of src/diagram.stet, in the order that src/ordering.stet chooses. The modules counts, reliability and smallest_cuts read their answers from it, and trenches builds one for each proposal. src/plan.stet searches the allowed sets of src/trench_sets.stet, and rules some out by the ceilings of src/merging.stet. src/model.tests is the plain search that the tests compare with. NOTES.md has the rules, and the decisions made where the spec is silent.
 
-To review what's proved, start with src/connectivity.stet, which defines routes, counts and the chance without any sweep, and then read the claims on `print_report` and `plan_sections` in src/main.stet. The lemmas are in src/proofs/.
+To review what's proved, start with src/connectivity.stet, which defines routes, counts and the chance without any sweep, and then read the claims on `main`, `print_report` and `plan_sections` in src/main.stet. The lemmas are in src/proofs/.

@@ -46,14 +46,25 @@ type Budget = Text
 
 fn Options.kept_names(self) -> List<Text> { @keep.map(name => name.text()) }
 
+// There are no names, or two or more that all differ.
+spec fn is_usable(names: [Text]) -> Bool {
+  names.size != 1 and every j in 0..names.size {
+    every i in 0..j { names[i] != names[j] }
+  }
+}
+
 // Returns what's wrong with the names of --keep, as far as that can be told without the map.
 fn keep_problem(names: [Text]) -> Text? {
+  claim (result is none) == is_usable(names)
+
   if names is [only] {
     return "names only '{only}', and has to be given for two places or more"
   }
 
   var seen = Set<Text>()
-  for name in names {
+  for done, name in names {
+    invariant every other in seen { names[..done].has(other) }
+
     if seen.has(name) { return "names '{name}' twice" }
     seen.add(name)
   }
@@ -217,6 +228,20 @@ fn report_error(exit_code: u8, message: Str) -> u8 {
 }
 
 fn main() -> u8 {
+  // The report is for the map as it's written, or with --keep, for just the named places in it.
+  claim before print_report(asked, given, _) {
+    any read_map(_) returned written {
+      if given.keep.is_empty() {
+        identical(asked, written)
+      } else {
+        map_file.keeps_only(asked, written, given.kept_names())
+      }
+    }
+  }
+
+  // A lone or repeated name never gets a report.
+  claim before print_report(_, given, _) { is_usable(given.kept_names()) }
+
   options = cli.read<Options>("fibercuts") catch e { return cli.report(e) }
   names = options.kept_names()
   if keep_problem(names) is some(problem) { return report_error(2, "--keep: {problem}") }

@@ -90,8 +90,36 @@ pub fn parse(text: Str) -> MapFile {
 
 pub data UnknownPlace { name: Text }
 
+spec fn is_declared(map: MapFile, name: Text) -> Bool {
+  any place in map.campus.places { place.name == name }
+}
+
+// `map` keeps exactly the named places, and differs from `written` in nothing else.
+pub spec fn keeps_only(map: MapFile, written: MapFile, names: [Text]) -> Bool {
+  identical(map, MapFile {
+    ..written,
+    campus: Campus { ..written.campus, places: map.campus.places },
+  })
+    and map.campus.places.size == written.campus.places.size
+    and (every position, place in map.campus.places {
+      place.name == written.campus.places[position].name and place.is_kept == names.has(place.name)
+    })
+    and every name in names { is_declared(written, name) }
+}
+
 // Returns the map as if its keep lines had just these names, and its place lines all the rest.
 pub fn keeping_only(take map: MapFile, names: [Text]) -> MapFile {
+  claim if succeeds {
+    keeps_only(result, old map, names) and is_every_kept_reached(result)
+  }
+
+  // It's refused only for a name that isn't a place, or for a named place that nothing reaches.
+  claim succeeds
+    == ((every name in names { is_declared(old map, name) })
+      and every position, place in (old map).campus.places {
+        if names.has(place.name) { is_reached(old map, position) }
+      })
+
   declared = Set.of(map.campus.places.map(place => place.name))
   for name in names {
     if not declared.has(name) { fail UnknownPlace { name } }
@@ -106,6 +134,8 @@ pub fn keeping_only(take map: MapFile, names: [Text]) -> MapFile {
 }
 
 fn check_kept_are_reached(map: MapFile) {
+  claim succeeds == is_every_kept_reached(map)
+
   place = first_unreached_kept(map) else return
   fail Mistake {
     line_number: map.place_line_numbers[place],
