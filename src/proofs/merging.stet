@@ -80,6 +80,7 @@ proof fn route_carries_over(
     route_carries_over(merged, campus, places, pairing, route, from, to, upto - 1)
     before = target(route.places[upto - 1], places)
     if before != end {
+      // A duct whose ends weren't merged into one still joins them.
       prove connectivity.are_adjacent(merged, pairing.merged_cuts, before, end)
       reach_one_more(merged, pairing.merged_cuts, start, before, end)
     }

@@ -101,6 +101,7 @@ proof fn preference_is_an_order(a: Buy, b: Buy, c: Buy) {
       has_earlier_trench(a.set, b.set) or has_earlier_trench(b.set, c.set)
     }
   } by {
+    // The first trench at which b parts from a decides which of the two it is.
     earlier_is_an_order(a.set, b.set, c.set, trench, 0)
   }
 }
