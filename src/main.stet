@@ -31,7 +31,7 @@ const costly_plan_estimate = 5e12
 // Counts the combinations of duct cuts that separate a campus, and ranks proposed trenches.
 data Options {
   map: cli.FileOrDash,      // the map, or - for standard input
-  keep: List<cli.AnyText>,  // keep just these places connected; give it once for each
+  keep: List<cli.AnyText>,  // keep just the named places connected, at least two
   budget: Budget?,          // the most that may be spent, in place of the map's budget
   plan: Bool,               // also find the best set of trenches for the budget
   max_cuts: Size?,          // list at most N of the smallest cuts, and not all of them
