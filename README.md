@@ -128,25 +128,34 @@ The plan is exact for any number of trenches. Each set that it tries takes a swe
 
 ## What's proved and what's tested
 
-**Proved,** for every map and every run that finishes:
-- With `--keep`, the kept places in all that follows are exactly the named ones, and nothing else in the map changes. Without it, the map is used just as it was read.
+**Proved,** for every run that finishes:
+
+*Which places*
+- With `--keep`, every answer is for just the places that you named, and nothing else in the map changes. Without it, the map is used as it was read.
 - There's no report if `--keep` gives just one name, repeats one, or gives one that isn't a place in the map.
-- A map gets a report only if each kept place is an end of some duct or trench. The search for one that isn't finds the first such place in the map, and finds none if there's none.
-- The sweep takes each duct once. It counts a combination of cuts as connected exactly when each kept place has a route of uncut ducts to every other.
-- Each count is exactly the number of connected or separated combinations of the map's ducts with that many cuts. The two sum to the number of ways to choose those ducts.
-- The connection chance is the exact sum of the chances of the connected combinations.
-- Each smallest cut that's found separates the kept places, and no fewer ducts would. Every such cut is found exactly once, and the total is how many there are.
-- Every proposed trench is in the ranking once, with the exact chance of the map with that trench dug. Its improvement is exactly that chance minus today's.
+- There's no report if some kept place has no duct or trench.
+
+*Today's ducts*
+- A combination of cuts counts as connected exactly when each kept place has a route of uncut ducts to every other.
+- For each number of cuts, the connected and separated counts are exact, and sum to the number of ways to choose those ducts.
+- The connection chance is exact, if ducts are cut independently.
+- Each smallest cut separates the kept places, and no fewer ducts would. None is missed or repeated, and their total is right.
+
+*One trench*
+- Every trench is ranked once, with the exact chance of the map with it dug. Its improvement is that chance minus today's.
 - The ranking has the greatest improvement first, and of two equal ones the cheaper.
-- The recommended trench is affordable and improves the chance, and no other affordable one improves it more. None is recommended only if no affordable one helps.
-- The plan's cost is the total of its trenches', and is within the budget. It never has two trenches from one `either` line. It improves the chance, and no other allowed set gives a higher one, or wins a tie with it. The report says that no set helps only if none does.
-- The sets that the table is made from rise in cost from zero. Each is the plan at every budget from its own cost until the next one's, and the last is the plan at yours.
-- The chance of the plan, and of each of those sets, is exactly that of the map with just those trenches dug. The plan's improvement is exactly its chance minus today's, and the size and number of its smallest cuts are those of that map.
+- If any affordable trench helps, one is recommended. The recommended trench is affordable and helps, and no other affordable one helps more.
+
+*The plan*
+- The plan's cost is the total of its trenches', and is within the budget. It never has two trenches from one `either` line.
+- The plan helps, and no other allowed set gives a higher chance. Ties are broken as "The plan" says above. You're told that no set helps only if none does.
+- "What each budget buys" goes from cheapest to dearest. Each set in it is the plan at every budget from its own cost until the next one's, and the last is the plan at yours.
+- The chance of each of those sets is exactly that of the map with just its trenches dug. So are the size and number of the plan's smallest cuts, and its improvement is its chance minus today's.
 - Without `--plan`, no sets are counted or searched.
 
-The proofs begin with the map, the names and the budget as they've been read, and end where these answers are handed to the code that prints them. They rely on the claims of Stet's own libraries, including its big numbers. They don't say that a run finishes, or how much time and memory it takes.
+The proofs cover working out the answers. Reading the map and the options, and printing the answers, are only tested. The proofs rely on the claims of Stet's own libraries, including its big numbers. They don't say that a run finishes, or how much time and memory it takes.
 
-**Checked on every run,** which stops if one fails: the order chosen for the sweep has each duct once, the sweep settles every combination, no chance is above 1, and no trench or plan lowers the chance. All the proofs about the sweep's answers rest on the first two checks. That they pass is only tested.
+**Checked on every run:** the sweep takes each duct once and settles every combination, no chance is above 1, and no trench or plan lowers the chance. If a check fails, the run stops, and doesn't give a wrong answer. That the checks pass is only tested.
 
 **Only tested:**
 - Reading the map, including its `either` lines, and the options, and which budget applies.
