@@ -43,3 +43,59 @@ The program does each of these as README.md or NOTES.md allows, but each could h
 - An empty map, a map given twice, a link, a pipe, a folder, the report piped back in, and a full disk.
 - About 130 maps of up to about 300 places, shaped like real sites: rings, rings of rings, trees, halls fed from two sides and grids with spurs, some with their lines shuffled. Each took under a second.
 - The time of about 30 plans on 60 places, with and without `--keep`. I didn't check those answers against the model.
+
+## 2027-01-07, at d7865c9
+This is a second review of the same code, which looked where the one above didn't. I found no wrong answer and no panic. There are two more bugs, both of speed. The times are on four otherwise idle cores.
+
+### Bug: one trench takes a street grid from under a second to 3 minutes and 7 GB
+**Input.** The map that this Python 3 prints, run with no options. It's a grid of 6 by 14 crossings, with two manholes along each street between them. It has 380 places with 9 kept, 444 ducts, and one trench between two kept places.
+
+    for r in range(6):
+        for c in range(14):
+            kept = (r in (0, 5) and c in (0, 13)) or (r == 3 and c % 3 == 1)
+            print("keep" if kept else "place", f"{r}/{c}")
+            for side, start, exists in ("w", f"{r}/{c - 1}", c), ("n", f"{r - 1}/{c}", r):
+                if exists:
+                    way = [start, f"{r}/{c}{side}1", f"{r}/{c}{side}2", f"{r}/{c}"]
+                    print("place", *way[1:3])
+                    for a, b in zip(way, way[1:]): print(f"duct {a}-{b} {a} {b} 0.5%")
+    print("trench link 3/1 3/10 1% 50000")
+    print("budget 50000")
+
+**Right answer.** The report, in seconds. Without the trench, the map takes 0.6 s and 100 MB, and with the trench from 0/0 to 5/13 it takes 3 s. With the manholes left out, and each street as one duct that's cut with a chance of 0.014925125, the program gives this same trench the same exact chance and improvement in 0.1 s. README.md says only that "each trench adds a sweep".
+
+**What it did.** It warned of 13 boundary points, and took 171 s and 7.3 GB. The chances were right.
+
+Other grids of this kind do the same:
+- With one such trench, 6 by 12 went from 0.3 s to 25 s, and 7 by 12 from 2 s to over 110 s, when I stopped it.
+- On 5 by 10, with six trenches and a budget for three, `--plan` took 40 s and 2 GB. Without the manholes it took 0.3 s.
+
+### Bug: with `--keep`, a plan for about 60 places takes over a minute to say that nothing helps
+**Input.** The map of the first review's script, with its cost line changed to `cost = r.randint(15, 140) * 1000`, and these lines added. They're a tenant's hall and gate, which both hang off one vault.
+
+    place hall gate
+    duct x1 gate p7 1%
+    duct x2 hall p7 1%
+
+Run it with `--plan --budget 409000 --keep hall --keep gate`. That budget is the price of the three dearest trenches.
+
+**Right answer.** "None, since no affordable set of trenches helps", in under a minute, as the plan's ticket asks at this size. No trench ends at either place, so only x1 and x2 matter. These costs are the ones for which README.md gives up to 22 s, with 12 places kept.
+
+**What it did.** It gave the warning, and then the right answer after 72 s. The same map takes 22 s without `--keep`, and under 0.1 s without `--plan`.
+
+Eight more such maps took from 17 s to over 65 s, when I stopped the slowest. That one takes 2 s without the tenant. This bug is the milder, and it rests on the same reading of "a budget for any three" as the first review's.
+
+### For the owner to decide
+README.md or NOTES.md allows each of these, but each could hurt a user.
+- **A duct that's certain to be cut still counts as a spare route.** With the sample's west-fence at `100%`, losing north-drive alone cuts off gate-north. The chance shows the risk, but the report still says that no single cut separates the site, and that the smallest cuts have 2 ducts. Should a map with such a duct get a remark?
+- **A small map can print gigabytes, with no warning.** Two places joined by six separate routes of 20 ducts each have 64 million smallest cuts, and the report was 4.2 GB. `--max-cuts` avoids that, but only for someone who expects it.
+- **The plan's time in README.md isn't a limit.** One of six new maps like those of its "up to 22 s" row took 35 s.
+
+### What I tried
+- The answers on larger maps, which the first review only timed. I drew 60 maps of 30 to 60 places, with six trenches, an `either` line and chances of 3 or 17 digits, and ran them with `--keep` and `--plan`. The exact chances, counts, ranking, budget table and smallest cuts all matched a separate model in Python, which eliminates places and has no sweep.
+- A ring of 3,000 ducts, whose chance of about 30,000 digits matched its formula, as did the counts for two or more cuts.
+- The sweep's width, by a copy of its ordering in Python, on about 60 layouts, with shuffled lines and with drawn trenches. They were grids with and without manholes, scattered campuses, twin rings, twin cores and hubs with loops. One trench widened the grids with manholes by up to four points. On scattered campuses of 100 to 150 places, a trench or the order of the lines moved the width by up to three, but I didn't time those.
+- The time of about 30 more plans, including some with a new hall that only a trench reaches, a pair of kept places, or long chances.
+- A map that took 200 s to arrive by a pipe or a named pipe, and a reader that waited 200 s. Each report was whole. A run that's interrupted keeps the sections that it had finished.
+- Closed input, output and error streams, `/dev/stdin`, UTF-16, a file name that isn't UTF-8, and wide and combining characters in the tables.
+- `--keep` with places named `-h`, `--help`, `--`, `-` and `a=b`, in both spellings of the option, and with two names after one `--keep`.
