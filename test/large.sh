@@ -65,3 +65,25 @@ awk 'BEGIN { for (i = 0; i < 1000; i++) print "keep " i "\nduct d" i, i, (i + 1)
   | "$PROGRAM" - > out
 expect_line out '^Smallest separating cuts \(2 ducts each, 499,500 in all\)$'
 test "$(grep '^  d' out | sort -u | wc -l)" -eq 499500
+
+# A grid of 6 by 14 crossings, with two manholes along each street and a trench over its middle.
+awk '
+  function street(from, to, side) {
+    print "place", to side 1, to side 2
+    print "duct", from "-" to side 1, from, to side 1, "0.5%"
+    print "duct", to side 1 "-" to side 2, to side 1, to side 2, "0.5%"
+    print "duct", to side 2 "-" to, to side 2, to, "0.5%"
+  }
+
+  BEGIN {
+    for (r = 0; r < 6; r++) for (c = 0; c < 14; c++) {
+      here = r "/" c
+      print (r % 5 == 0 && c % 13 == 0 || r == 3 && c % 3 == 1 ? "keep" : "place"), here
+      if (c > 0) street(r "/" (c - 1), here, "w")
+      if (r > 0) street((r - 1) "/" c, here, "n")
+    }
+    print "trench link 3/1 3/10 1% 50000\nbudget 50000"
+  }' > streets.map
+timeout 30 "$PROGRAM" streets.map --max-cuts 0 > out
+expect_line out '^ +1 +link .* yes +9\.995e-8 +9\.212e-4$'
+test "$(cksum < out)" = '199897212 236973'
