@@ -2,9 +2,13 @@
 // times over, so the order decides whether a map takes a moment or a day. It can't change an
 // answer.
 import ./campus { Campus }
+import ./skeleton { Neighbors, Skeleton }
 
 // `width` is the most boundary points after any place's ducts. `effort` only serves to compare.
 pub data Order { ducts: List<Size>, width: Int, effort: F64 }
+
+// An order of the places, measured in the same way.
+data Tour { places: List<Size>, width: Int, effort: F64 }
 
 // How many places to try starting from. More seldom finds a better order.
 const max_starts = 48
@@ -12,106 +16,221 @@ const max_starts = 48
 // Roughly how many times the number of situations grows with each boundary point.
 const growth_per_point = 4.0
 
+// One tour is refined for each this much effort per place, so refining takes far less than
+// sweeping.
+const effort_per_refinement = 1000.0
+
+// How many tours to refine. More seldom finds a better order.
+const max_refinements = 16
+
+// Refining moves a place among this many, so that its time grows only with the length of the map.
+const stretch_size = 64
+
+// Effort is only a guess, so a refined tour is used only if it has at most this share of the
+// effort.
+const clear_gain = 0.7
+
 // Among equally good places, taking the oldest suits a mesh, and the newest suits a tree.
 type TieBreak = oldest | newest
 
 // For each place, its neighbors and the ducts that lead to them.
-type Neighbors = List<Map<Size, List<Size>>>
+type Links = List<Map<Size, List<Size>>>
 
 pub fn choose(campus: Campus) -> Order {
-  var neighbors: Neighbors = List.filled(campus.places.size, Map<Size, List<Size>>())
-  for index, duct in campus.ducts {
-    neighbors[duct.from].get_or_insert(duct.to, []).push(index)
-    neighbors[duct.to].get_or_insert(duct.from, []).push(index)
-  }
-
-  start_count = min(neighbors.size, max_starts)
-  var orders = List<Order>()
-  for attempt in 0..start_count {
-    for tie_break in TieBreak.all {
-      orders.push(walk_from(neighbors, attempt * neighbors.size / start_count, tie_break))
+  links = links_of(campus)
+  neighbors = links.map(them => them.keys())
+  tour = best_tour(neighbors)
+  var walk = Walk(neighbors), order = List<Size>()
+  for place in tour.places {
+    // A duct that takes its other end off the boundary goes before the rest.
+    var later = List<Size>()
+    for other, ducts in links[place] {
+      if walk.has_one_neighbor_left(other) {
+        order.extend(ducts)
+      } else if walk.is_visited[other] {
+        later.extend(ducts)
+      }
     }
+
+    order.append(later)
+    walk.visit(neighbors, place)
   }
 
-  orders.min_by(order => order.effort) else panic("a campus has places")
+  Order { ducts: order, width: tour.width, effort: tour.effort }
 }
 
 // A rough measure of a sweep's memory. Each situation on the boundary has a count for each number
 // of cuts, and each count has a bit for each duct.
 pub fn estimated_cost(duct_count: Int, width: Int) -> F64 {
-  growth_per_point.powi(width) * F64(duct_count).powi(2)
+  effort_at(width) * F64(duct_count).powi(2)
+}
+
+fn effort_at(width: Int) -> F64 { growth_per_point.powi(width) }
+
+fn links_of(campus: Campus) -> Links {
+  var links: Links = List.filled(campus.places.size, Map<Size, List<Size>>())
+  for index, duct in campus.ducts {
+    links[duct.from].get_or_insert(duct.to, []).push(index)
+    links[duct.to].get_or_insert(duct.from, []).push(index)
+  }
+
+  links
+}
+
+// A greedy walk sees only one place ahead, so manholes hide the map's shape from it, and a long
+// duct can lead it astray. So if the sweep would be costly, walks of the skeleton are refined too.
+fn best_tour(neighbors: Neighbors) -> Tour {
+  greedy = greedy_tours(neighbors)[0]
+  price = effort_per_refinement * F64(neighbors.size)
+  if greedy.effort < price { return greedy }
+
+  skeleton = Skeleton(neighbors)
+  var best = greedy
+  for done, rough in greedy_tours(skeleton.neighbors).first_items(max_refinements) {
+    if best.effort < price * F64(done + 1) { break }
+    tour = refine(neighbors, skeleton.unfold(refine(skeleton.neighbors, rough.places).places))
+    if tour.effort < best.effort and tour.width <= greedy.width { best = tour }
+  }
+
+  if best.effort <= clear_gain * greedy.effort { best } else { greedy }
+}
+
+// Walks from many starts, and returns the tours with the least effort first.
+fn greedy_tours(neighbors: Neighbors) -> List<Tour> {
+  start_count = min(neighbors.size, max_starts)
+  var tours = List<Tour>()
+  for attempt in 0..start_count {
+    for tie_break in TieBreak.all {
+      tours.push(walk_from(neighbors, attempt * neighbors.size / start_count, tie_break))
+    }
+  }
+
+  tours.sort_by(tour => tour.effort)
+  tours
 }
 
 // Visits every place, always taking the one that widens the boundary least.
-fn walk_from(neighbors: Neighbors, start: Size, tie_break: TieBreak) -> Order {
-  var walk = Walk {
+fn walk_from(neighbors: Neighbors, start: Size, tie_break: TieBreak) -> Tour {
+  // These are the unvisited neighbors of the visited places, oldest first.
+  var candidates: List<Size> = [start]
+  var walk = Walk(neighbors), places = List<Size>(), widths = List<Int>()
+  for _ in neighbors {
+    place = walk.take_best(neighbors, edit candidates, tie_break)
+    for other in neighbors[place] {
+      if not walk.is_visited[other] { candidates.push_unique(other) }
+    }
+
+    walk.visit(neighbors, place)
+    places.push(place)
+    widths.push(walk.width)
+  }
+
+  Tour(places, widths)
+}
+
+fn Tour.new(take places: List<Size>, widths: [Int]) -> Tour {
+  width = widths.max() else panic("a campus has places")
+  Tour { places, width, effort: widths.sum(effort_at) }
+}
+
+// Moves each place to where it costs least, until a whole round of that saves little.
+fn refine(neighbors: Neighbors, take places: List<Size>) -> Tour {
+  var earlier_effort = F64.infinity()
+  loop {
+    var walk = Walk(neighbors), widths = List<Int>()
+    for start in 0..places.size by stretch_size / 2 {
+      edit stretch = places[start..min(start + stretch_size, places.size)]
+      for place in copy stretch { walk.reposition(neighbors, edit stretch, place) }
+      widths.append(walk.follow(neighbors, stretch.first_items(stretch_size / 2)))
+    }
+
+    tour = Tour(places, widths)
+    if tour.effort >= 0.95 * earlier_effort { return tour }
+    earlier_effort = tour.effort
+  }
+}
+
+// The places that have been visited. `width` counts those that have a neighbor that hasn't.
+type Walk { is_visited: List<Bool>, unvisited_neighbors: List<Int>, width: Int = 0 }
+
+fn Walk.new(neighbors: Neighbors) -> Walk {
+  Walk {
     is_visited: List.filled(neighbors.size, false),
     unvisited_neighbors: neighbors.map(them => Int(them.size)),
-    candidates: [start],
   }
-
-  for _ in neighbors {
-    place = walk.take_best(neighbors, tie_break)
-    walk.visit(neighbors, place)
-  }
-
-  walk.order
 }
 
-// `candidates` are the unvisited neighbors of the visited places, oldest first.
-type Walk {
-  is_visited: List<Bool>,
-  unvisited_neighbors: List<Int>,
-  candidates: List<Size>,
-  width: Int = 0,
-  order: Order = Order { ducts: [], width: 0, effort: 0.0 },
-}
-
-fn Walk.take_best(edit self, neighbors: Neighbors, tie_break: TieBreak) -> Size {
+fn Walk.take_best(
+  self,
+  neighbors: Neighbors,
+  edit candidates: List<Size>,
+  tie_break: TieBreak,
+) -> Size {
   // With no candidates left, the walk goes on to another island.
-  if @candidates.is_empty() { return @is_visited.find(false) else panic("a place is left") }
+  if candidates.is_empty() { return @is_visited.find(false) else panic("a place is left") }
 
   var best = 0, least_widening = Int.max_value()
-  for position, place in @candidates {
+  for position, place in candidates {
     widening = @widening(neighbors, place)
     if widening < least_widening or (widening == least_widening and tie_break == :newest) {
       (best, least_widening) = (position, widening)
     }
   }
 
-  @candidates.remove(best)
+  candidates.remove(best)
+}
+
+// Moves a place to its best position in the stretch that lies just ahead. The walk ends where it
+// was.
+fn Walk.reposition(edit self, neighbors: Neighbors, edit stretch: [Size], place: Size) {
+  var others = stretch.filter(other => other != place)
+  widths_before = @look_ahead(neighbors, others)
+  widths_after = @look_ahead(neighbors, [place] + others)
+
+  // Each step that the place is put off changes just one of the widths.
+  var best = 0, change = 0.0, least_change = 0.0
+  for passed, width in widths_before {
+    change += effort_at(width) - effort_at(widths_after[passed])
+    if change <= least_change { (best, least_change) = (passed + 1, change) }
+  }
+
+  others.insert(best, place)
+  stretch.copy_from(others)
+}
+
+// Visits these places, and returns the width after each.
+fn Walk.follow(edit self, neighbors: Neighbors, places: [Size]) -> List<Int> {
+  places.map(place => {
+    @visit(neighbors, place)
+    @width
+  })
+}
+
+// Returns what `follow` would, and takes the visits back.
+fn Walk.look_ahead(edit self, neighbors: Neighbors, places: [Size]) -> List<Int> {
+  width = @width
+  widths = @follow(neighbors, places)
+  for place in places {
+    @is_visited[place] = false
+    for other in neighbors[place] { @unvisited_neighbors[other] += 1 }
+  }
+
+  @width = width
+  widths
 }
 
 // How many points the boundary would gain by a visit to this place. It may be negative.
 fn Walk.widening(self, neighbors: Neighbors, place: Size) -> Int {
   Int(@unvisited_neighbors[place] > 0)
-    - neighbors[place].count((other, _) => @has_one_neighbor_left(other))
+    - neighbors[place].count(other => @has_one_neighbor_left(other))
 }
 
 fn Walk.has_one_neighbor_left(self, place: Size) -> Bool {
-  @is_visited[place] and @unvisited_neighbors[place] == 1
+  @is_visited[place] & (@unvisited_neighbors[place] == 1)
 }
 
-// Sweeps the ducts from this place to those already visited.
 fn Walk.visit(edit self, neighbors: Neighbors, place: Size) {
   @width += @widening(neighbors, place)
-  @order.width = max(@order.width, @width)
-  @order.effort += growth_per_point.pow(F64(@width))
-
-  // A duct that takes its other end off the boundary goes before the rest.
-  var later = List<Size>()
-  for other, ducts in neighbors[place] {
-    if @has_one_neighbor_left(other) {
-      @order.ducts.extend(ducts)
-    } else if @is_visited[other] {
-      later.extend(ducts)
-    } else if not @candidates.has(other) {
-      @candidates.push(other)
-    }
-
-    @unvisited_neighbors[other] -= 1
-  }
-
-  @order.ducts.append(later)
   @is_visited[place] = true
+  for other in neighbors[place] { @unvisited_neighbors[other] -= 1 }
 }
