@@ -67,6 +67,26 @@ cmp out edited
 campus 20 15 140 > site.map
 check_plan 't2 t3 t9 t14 t17'
 
+# A tenant's hall and gate hang off one vault, so only a trench between them helps.
+scattered="$(dirname "$0")/scattered.map"
+{
+  awk 'BEGIN { split("23 72 131 15 54 120 138 31 68 16 82 30 126 140 124 17 117 32 97 34", costs) }
+    $1 == "trench" { $6 = costs[++count] * 1000 } { print }' "$scattered"
+  printf 'place hall gate\nduct x1 gate p7 1%%\nduct x2 hall p7 1%%\n'
+} > site.map
+
+# Checks that the tenant's plan for site.map comes quickly, and begins with $1.
+check_tenant() {
+  timeout 10 "$PROGRAM" site.map --plan --budget 409000 --keep hall --keep gate --max-cuts 0 > out 2> err
+  expect_line out "^Plan within .*: $1"
+}
+
+check_tenant 'none, since no affordable set'
+test "$(cksum < out)" = '3999570441 15371'
+echo 'trench direct hall gate 2% 30000' >> site.map
+check_tenant 'direct, for'
+test "$(cksum < out)" = '1114810868 15720'
+
 # Checks that site.map gets one line of warning, which matches $1, within 5 s. The run is then stopped.
 check_warning() {
   rm -f err
