@@ -1,5 +1,5 @@
 import random
-import ./campus { Duct, Trench }
+import ./campus { Duct, Place, Trench }
 import ./map_file
 import ./model
 
@@ -37,6 +37,43 @@ test "ruling out branches changes none of the buys" (seed: u64) {
   swept = model.plans_by(campus, offer, dug => reliability.connection_chance(sweep.diagram_of(dug)))
   expect buys_for(campus, offer).map(buy => (names(offer, buy), buy.connection))
     == swept.map(plan => (plan.names, plan.connection))
+}
+
+// Adds five places that hang off `vault`, and fifteen trenches among them and it. Half are free.
+fn add_dead_end(edit rng: random.Rng, edit campus: Campus, edit offer: Offer, vault: Size) {
+  var places: List<Size> = [vault]
+  for _ in 0..5 {
+    places.push(campus.places.size)
+    campus.places.push(Place { name: "p{campus.places.size}", is_kept: false })
+  }
+
+  for i in 0..20 {
+    drawn = model.random_duct(edit rng, "x{campus.places.size}-{i}", places.size)
+    duct = Duct { ..drawn, from: places[drawn.from], to: places[drawn.to] }
+    if i < 5 {
+      campus.ducts.push(duct)
+    } else {
+      offer.trenches.push(Trench { duct, cost: Euros.units(rng.below(2) * rng.below(20)) })
+    }
+  }
+}
+
+test "thirty trenches that can't help neither change the buys nor hold them up" (seed: u64) {
+  set_time_limit(120s)
+  var rng = random.new(seed), campus = model.random_campus(edit rng)
+  campus.ducts.truncate(4)
+  place_count = campus.places.size
+  var offer = model.random_offer(edit rng, place_count, 4)
+  expected = model.plans(campus, offer).map(plan => (plan.names, plan.connection.exact_text()))
+
+  // These make far too many sets to try.
+  for _ in 0..2 {
+    vault = Size(rng.below(place_count))
+    add_dead_end(edit rng, edit campus, edit offer, vault)
+  }
+
+  expect buys_for(campus, offer).map(buy => (names(offer, buy), buy.connection.exact_text()))
+    == expected
 }
 
 test "more branches than one batch holds are all explored" {
