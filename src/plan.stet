@@ -1,14 +1,14 @@
 // Finds the best set of trenches at each budget up to the planner's.
 //
 // Each set that's tried gets a sweep of its own. Most are never tried, because one sweep can show
-// that a whole branch of them falls short of a set that's already known and costs no more.
+// that a whole branch of them does no better than a set that's already known and costs no more.
 part proofs/plan
 
 import parallel
 import ./campus { Campus, Euros }
+import ./ceilings
 import ./chance { Chance, exceeds, is_difference }
 import ./connectivity { is_connection_chance }
-import ./merging
 import ./reliability
 import ./sweep
 import ./trench_sets { Branch, Offer, TrenchSet }
@@ -137,7 +137,11 @@ fn explore(campus: Campus, offer: Offer, buys: [Buy], branch: Branch) -> Finding
   claim accounts_for(campus, offer, buys, branch, result)
 
   // A branch of one set is as quick to try as to rule out.
-  if branch.options.size > 1 and is_hopeless(campus, offer, buys, branch) { return none }
+  if branch.options.size > 1
+      and ceilings.rough(campus, offer, branch) is some(ceiling)
+      and is_hopeless(offer, buys, branch, ceiling) {
+    return none
+  }
 
   split = offer.split(branch)
   connection = reliability.connection_chance(sweep.diagram_of(offer.dig(campus, split.first)))
@@ -146,21 +150,24 @@ fn explore(campus: Campus, offer: Offer, buys: [Buy], branch: Branch) -> Finding
   Finding { buy, rest: split.rest }
 }
 
-// Says whether the price of the branch's cheapest set already buys more than any of them could
-// give.
-fn is_hopeless(campus: Campus, offer: Offer, buys: [Buy], branch: Branch) -> Bool {
+// Says whether the price of the branch's cheapest set already buys one that none of them can beat.
+fn is_hopeless(offer: Offer, buys: [Buy], branch: Branch, ceiling: Chance) -> Bool {
   proved require offer.is_sound(branch)
-  claim if result { accounts_for(campus, offer, buys, branch, none) }
+  claim every campus: Campus {
+    if result and ceilings.bounds(ceiling, campus, offer, branch) {
+      accounts_for(campus, offer, buys, branch, none)
+    }
+  }
 
-  options = branch.options.map(trench => offer.trenches[trench])
-  ends = options.map(trench => trench.duct.from) + options.map(trench => trench.duct.to)
-  base = offer.dig(campus, branch.base)
-  ceiling = merging.ceiling(base, ends) else return false
-  cheapest = options.map(trench => trench.cost).min() else panic("a branch has options")
-  proof branch_is_bounded(campus, offer, branch, base, ends, ceiling, cheapest)
-  best = best_within(buys, branch.base.cost + cheapest)
-  proof falls_short(best, ceiling)
+  price = offer.least_cost(branch)
+  best = best_within(buys, price)
+  proof falls_short(offer, branch, best, ceiling, price)
+  if ceiling.is_above(best.connection) { return false }
+
+  // A set that only equals its chance loses by costing more, or else by having more trenches.
   best.connection.is_above(ceiling)
+    or best.set.cost < price
+    or best.set.size() <= branch.base.size()
 }
 
 // Adds the candidate if it's the best so far at its price, and drops the buys that it supersedes.

@@ -138,6 +138,19 @@ pub fn Offer.branches(self, order: [Size]) -> List<Branch> {
   branch_if_any(@empty_set(), order.filter(trench => @trenches[trench].cost <= @budget))
 }
 
+// The cost of the branch's cheapest set.
+pub fn Offer.least_cost(self, branch: Branch) -> Euros {
+  claim every set: TrenchSet {
+    if @is_sound(branch) and @allows(set) and branch.holds(set) { result <= set.cost }
+  } by {
+    pays_for_an_option(self, branch, set)
+  }
+
+  cheapest =
+    branch.options.map(trench => @trenches[trench].cost).min() else panic("a branch has options")
+  branch.base.cost + cheapest
+}
+
 pub fn Offer.split(self, branch: Branch) -> Split {
   proved require @is_sound(branch)
   claim @allows(result.first) and every other in result.rest { @is_sound(other) }

@@ -216,71 +216,23 @@ proof fn insertion_is_right(buys: [Buy], candidate: Buy, best: Buy, cheaper: [Bu
   prove every buy in buys { is_matched(buy, after) }
 }
 
-proof fn only_options_differ(
-  offer: Offer,
-  branch: Branch,
-  set: TrenchSet,
-  ends: [Size],
-  count: Int,
-) {
-  require branch.holds(set),
-    set.is_dug.size == offer.trenches.size,
-    are_ends_of(offer, branch, ends)
-  decreases count
-  claim merging.outside(offer.ducts_among(set, count), ends)
-    == merging.outside(offer.ducts_among(branch.base, count), ends)
+proof fn falls_short(offer: Offer, branch: Branch, best: Buy, ceiling: Chance, price: Euros) {
+  require offer.is_sound(branch), best.set.cost <= price
 
-  if count > 0 { only_options_differ(offer, branch, set, ends, count - 1) }
-}
-
-spec fn are_ends_of(offer: Offer, branch: Branch, ends: [Size]) -> Bool {
-  every option in branch.options {
-    offer.trenches.get(option) is some(trench)
-      and ends.has(trench.duct.from)
-      and ends.has(trench.duct.to)
-  }
-}
-
-proof fn branch_is_bounded(
-  campus: Campus,
-  offer: Offer,
-  branch: Branch,
-  base: Campus,
-  ends: [Size],
-  ceiling: Chance,
-  cheapest: Euros,
-) {
-  require offer.is_sound(branch), offer.is_dug_as(base, campus, branch.base)
-  require are_ends_of(offer, branch, ends), merging.is_ceiling(ceiling, base, ends)
-  require every option in branch.options { cheapest <= offer.trenches[option].cost }
+  spec wins_ties =
+    best.set.cost < price or best.set.is_dug.count_of(true) <= branch.base.is_dug.count_of(true)
+  spec is_enough =
+    exceeds(best.connection, ceiling) or (wins_ties and not exceeds(ceiling, best.connection))
   claim every buy: Buy {
-    if is_possible(campus, offer, buy) and branch.holds(buy.set) {
-      not exceeds(buy.connection, ceiling)
-        and buy.set.cost.units >= branch.base.cost.units + cheapest.units
-    }
-  } by {
-    only_options_differ(offer, branch, buy.set, ends, offer.trenches.size)
-    prove every dug: Campus {
-      if offer.is_dug_as(dug, campus, buy.set) {
-        merging.outside(dug.ducts, ends) == merging.outside(base.ducts, ends)
-      }
-    }
-
-    prove every option in branch.options {
-      if buy.set.has(option) {
-        buy.set.cost.units >= branch.base.cost.units + cheapest.units
-      }
-    } by {
-      trench_sets.could_be_added(offer, branch.base, buy.set, option)
-    }
-  }
-}
-
-proof fn falls_short(best: Buy, ceiling: Chance) {
-  claim every buy: Buy {
-    if exceeds(best.connection, ceiling) and not exceeds(buy.connection, ceiling) {
+    if is_enough
+        and offer.allows(buy.set)
+        and branch.holds(buy.set)
+        and price <= buy.set.cost
+        and not exceeds(buy.connection, ceiling) {
       not is_preferred(buy, best)
     }
+  } by {
+    trench_sets.is_larger_than_base(offer, branch, buy.set)
   }
 }
 

@@ -1,0 +1,34 @@
+// Chances that no set in a branch can exceed. One sweep can so rule out the whole branch.
+part proofs/ceilings
+
+import ./campus { Campus }
+import ./chance { Chance, exceeds }
+import ./connectivity { is_connection_chance }
+import ./merging
+import ./trench_sets { Branch, Offer, TrenchSet }
+
+// None of the branch's sets gives a higher chance than this.
+pub spec fn bounds(ceiling: Chance, campus: Campus, offer: Offer, branch: Branch) -> Bool {
+  every set: TrenchSet, dug: Campus, chance: Chance {
+    if offer.allows(set)
+        and branch.holds(set)
+        and offer.is_dug_as(dug, campus, set)
+        and is_connection_chance(dug, chance) {
+      not exceeds(chance, ceiling)
+    }
+  }
+}
+
+// The chance if the ends of all the options were one place. It takes about as long as trying one
+// set, however many options there are. Returns none if it would be certainty.
+pub fn rough(campus: Campus, offer: Offer, branch: Branch) -> Chance? {
+  proved require offer.is_sound(branch)
+  claim if result is some(ceiling) { bounds(ceiling, campus, offer, branch) }
+
+  options = branch.options.map(trench => offer.trenches[trench])
+  ends = options.map(trench => trench.duct.from) + options.map(trench => trench.duct.to)
+  base = offer.dig(campus, branch.base)
+  ceiling = try merging.ceiling(base, ends)
+  proof branch_is_bounded(campus, offer, branch, base, ends, ceiling)
+  ceiling
+}
