@@ -28,7 +28,8 @@ pub fn rough(campus: Campus, offer: Offer, branch: Branch) -> Chance? {
   options = branch.options.map(trench => offer.trenches[trench])
   ends = options.map(trench => trench.duct.from) + options.map(trench => trench.duct.to)
   base = offer.dig(campus, branch.base)
-  ceiling = try merging.ceiling(base, ends)
-  proof branch_is_bounded(campus, offer, branch, base, ends, ceiling)
+  hubs = merging.one_hub(base, ends)
+  ceiling = try merging.ceiling(base, hubs)
+  proof branch_is_bounded(campus, offer, branch, base, hubs, ceiling)
   ceiling
 }

@@ -1,5 +1,7 @@
-// Merges some places into one, as if ducts that can't be cut joined them all. No real ducts between
-// those places could do better, so one sweep gives a ceiling for every choice of them.
+// Merges groups of places, as if ducts that can't be cut joined each group. No real ducts inside
+// the groups could do better, so one sweep gives a ceiling for every choice of them.
+//
+// `hubs` has, for each place, the one that it's merged into. That may be itself.
 part proofs/merging
 
 import big { power }
@@ -10,65 +12,71 @@ import ./ordering
 import ./reliability
 import ./sweep
 
-// The ducts that don't have both ends among these places.
-pub spec fn outside(ducts: [Duct], places: [Size]) -> [Duct] {
-  ducts.filter(duct => not (places.has(duct.from) and places.has(duct.to)))
+pub spec fn target(place: Int, hubs: [Size]) -> Int {
+  if hubs.get(place) is some(hub) { hub } else { place }
 }
 
-// No campus that differs from this one only by ducts between these places has a higher chance.
-pub spec fn is_ceiling(limit: Chance, campus: Campus, places: [Size]) -> Bool {
+// The ducts whose ends aren't merged into one.
+pub spec fn outside(ducts: [Duct], hubs: [Size]) -> [Duct] {
+  ducts.filter(duct => target(duct.from, hubs) != target(duct.to, hubs))
+}
+
+// No campus that differs from this one only by ducts inside the groups has a higher chance.
+pub spec fn is_ceiling(limit: Chance, campus: Campus, hubs: [Size]) -> Bool {
   every other: Campus, chance: Chance {
     if other.places == campus.places
-        and outside(other.ducts, places) == outside(campus.ducts, places)
+        and outside(other.ducts, hubs) == outside(campus.ducts, hubs)
         and is_connection_chance(other, chance) {
       not exceeds(chance, limit)
     }
   }
 }
 
-// A connection chance that the campus can't exceed, whichever ducts are added between these places.
-// Returns none if they include every kept place, since the ceiling would then be certainty.
-pub fn ceiling(campus: Campus, places: [Size]) -> Chance? {
-  require not places.is_empty()
-  claim if result is some(limit) { is_ceiling(limit, campus, places) }
+// The hubs that merge these places into the first of them.
+pub fn one_hub(campus: Campus, places: [Size]) -> List<Size> {
+  claim every place in places { target(place, result) == places[0] }
 
-  merged = merge(campus, places)
+  var hubs = List.filled_by(campus.places.size, place => Size(place))
+  for place in places { hubs[place] = places[0] }
+  hubs
+}
+
+// A connection chance that the campus can't exceed, whichever ducts are added inside the groups.
+// Returns none if one group has every kept place, since the ceiling would then be certainty.
+pub fn ceiling(campus: Campus, hubs: [Size]) -> Chance? {
+  claim if result is some(limit) { is_ceiling(limit, campus, hubs) }
+
+  merged = merge(campus, hubs)
   if merged.kept_count() < 2 { return none }
 
-  // In the campus's own order, merging adds at most one boundary point. An order that's chosen for
-  // the merged campus can be far wider, since the hub makes distant places neighbors.
+  // In the campus's own order, each group adds at most one boundary point. An order that's chosen
+  // for the merged campus can be far wider, since a hub makes distant places neighbors.
   remaining = List
     .filled_by(campus.ducts.size, duct => Size(duct))
-    .filter(duct => not is_between(campus.ducts[duct], places))
+    .filter(duct => not vanishes(campus.ducts[duct], hubs))
   order = ordering.choose(campus).ducts.filter_map(duct => Size(try remaining.find(duct)))
-  limit = reliability.connection_chance(sweep.build(merged, order))
-  proof merger_gives_a_ceiling(merged, campus, places, limit)
-  limit
+  reliability.connection_chance(sweep.build(merged, order))
 }
 
-// The first of `places` is the hub, which takes over the others' ducts. Those between them vanish.
-fn merge(campus: Campus, places: [Size]) -> Campus {
-  claim is_merger(result, campus, places)
-
-  hub = places[0]
-  is_hub_kept = places.any(place => campus.places[place].is_kept)
-  Campus {
-    places: List.filled_by(campus.places.size, at => {
-      place = campus.places[at]
-      if places.has(Size(at)) {
-        Place { ..place, is_kept: at == hub and is_hub_kept }
-      } else {
-        place
-      }
-    }),
-    ducts: campus.ducts
-      .filter(duct => not is_between(duct, places))
-      .map(duct => Duct { ..duct, from: moved(duct.from, places), to: moved(duct.to, places) }),
+// Each hub takes over its group's ducts, and is kept if any of the group is.
+pub fn merge(campus: Campus, hubs: [Size]) -> Campus {
+  claim every limit: Chance {
+    if is_connection_chance(result, limit) { is_ceiling(limit, campus, hubs) }
+  } by {
+    merger_gives_a_ceiling(result, campus, hubs, limit)
   }
+
+  var places = campus.places.map(place => Place { ..place, is_kept: false })
+  for at, place in campus.places {
+    invariant keeps_no_more(places, campus, hubs)
+
+    if place.is_kept { places[hubs[at]].is_kept = true }
+  }
+
+  ducts = campus.ducts
+    .filter(duct => not vanishes(duct, hubs))
+    .map(duct => Duct { ..duct, from: hubs[duct.from], to: hubs[duct.to] })
+  Campus { places, ducts }
 }
 
-fn moved(place: Size, places: [Size]) -> Size {
-  if places.has(place) { places[0] } else { place }
-}
-
-fn is_between(duct: Duct, places: [Size]) -> Bool { places.has(duct.from) and places.has(duct.to) }
+pub fn vanishes(duct: Duct, hubs: [Size]) -> Bool { hubs[duct.from] == hubs[duct.to] }

@@ -5,24 +5,23 @@ proof fn only_options_differ(
   offer: Offer,
   branch: Branch,
   set: TrenchSet,
-  ends: [Size],
+  hubs: [Size],
   count: Int,
 ) {
   require branch.holds(set),
     set.is_dug.size == offer.trenches.size,
-    are_ends_of(offer, branch, ends)
+    merges_each_option(offer, branch, hubs)
   decreases count
-  claim merging.outside(offer.ducts_among(set, count), ends)
-    == merging.outside(offer.ducts_among(branch.base, count), ends)
+  claim merging.outside(offer.ducts_among(set, count), hubs)
+    == merging.outside(offer.ducts_among(branch.base, count), hubs)
 
-  if count > 0 { only_options_differ(offer, branch, set, ends, count - 1) }
+  if count > 0 { only_options_differ(offer, branch, set, hubs, count - 1) }
 }
 
-spec fn are_ends_of(offer: Offer, branch: Branch, ends: [Size]) -> Bool {
+spec fn merges_each_option(offer: Offer, branch: Branch, hubs: [Size]) -> Bool {
   every option in branch.options {
     offer.trenches.get(option) is some(trench)
-      and ends.has(trench.duct.from)
-      and ends.has(trench.duct.to)
+      and merging.target(trench.duct.from, hubs) == merging.target(trench.duct.to, hubs)
   }
 }
 
@@ -31,18 +30,18 @@ proof fn branch_is_bounded(
   offer: Offer,
   branch: Branch,
   base: Campus,
-  ends: [Size],
+  hubs: [Size],
   ceiling: Chance,
 ) {
   require offer.is_sound(branch), offer.is_dug_as(base, campus, branch.base)
-  require are_ends_of(offer, branch, ends), merging.is_ceiling(ceiling, base, ends)
+  require merges_each_option(offer, branch, hubs), merging.is_ceiling(ceiling, base, hubs)
   claim bounds(ceiling, campus, offer, branch)
 
   prove every set: TrenchSet, dug: Campus {
     if offer.allows(set) and branch.holds(set) and offer.is_dug_as(dug, campus, set) {
-      merging.outside(dug.ducts, ends) == merging.outside(base.ducts, ends)
+      merging.outside(dug.ducts, hubs) == merging.outside(base.ducts, hubs)
     }
   } by {
-    only_options_differ(offer, branch, set, ends, offer.trenches.size)
+    only_options_differ(offer, branch, set, hubs, offer.trenches.size)
   }
 }
