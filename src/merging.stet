@@ -21,11 +21,20 @@ pub spec fn outside(ducts: [Duct], hubs: [Size]) -> [Duct] {
   ducts.filter(duct => target(duct.from, hubs) != target(duct.to, hubs))
 }
 
-// No campus that differs from this one only by ducts inside the groups has a higher chance.
+// Leaving some ducts out of `whole` gives `part`.
+pub spec fn is_among(part: [Duct], whole: [Duct]) -> Bool {
+  decreases whole.size
+
+  first = whole.first() else return part.size == 0
+  is_among(part, whole[1..]) or (part.first() == first and is_among(part[1..], whole[1..]))
+}
+
+// No campus that has some of this one's ducts, and any others inside the groups, has a higher
+// chance.
 pub spec fn is_ceiling(limit: Chance, campus: Campus, hubs: [Size]) -> Bool {
   every other: Campus, chance: Chance {
     if other.places == campus.places
-        and outside(other.ducts, hubs) == outside(campus.ducts, hubs)
+        and is_among(outside(other.ducts, hubs), outside(campus.ducts, hubs))
         and is_connection_chance(other, chance) {
       not exceeds(chance, limit)
     }

@@ -1,4 +1,4 @@
-// Why merging places never lowers the chance.
+// Why merging places or adding ducts never lowers the chance.
 part of merging
 
 spec fn is_inside(duct: Duct, hubs: [Size]) -> Bool {
@@ -141,111 +141,184 @@ proof fn connection_carries_over(merged: Campus, campus: Campus, hubs: [Size], p
   }
 }
 
-// The chance of staying connected over the ducts from `at` on, as a numerator and its places.
-spec fn units_from(campus: Campus, at: Int, cuts: SpecSet<Int>) -> Int {
-  connectivity.connected_units(campus, range_list(at, campus.ducts.size), cuts)
+spec data Fraction { units: Int, whole: Int }
+
+// The chance of staying connected, over the ducts from `at` on.
+spec fn chance_from(campus: Campus, at: Int, cuts: SpecSet<Int>) -> Fraction {
+  ahead = range_list(at, campus.ducts.size)
+  Fraction {
+    units: connectivity.connected_units(campus, ahead, cuts),
+    whole: power(10, ahead.sum(duct => connectivity.decimal_places(campus, duct))),
+  }
 }
 
-spec fn places_from(campus: Campus, at: Int) -> Int {
-  range_list(at, campus.ducts.size).sum(duct => connectivity.decimal_places(campus, duct))
+// `mean` weighs what follows from a duct's two fates by their chances.
+spec fn is_mean(mean: Fraction, intact: Fraction, cut: Fraction, cut_chance: Chance) -> Bool {
+  (part, whole) = (cut_chance.units.value(), power(10, cut_chance.places))
+  intact.whole == cut.whole
+    and mean.whole == intact.whole * whole
+    and mean.units == intact.units * (whole - part) + cut.units * part
 }
 
 proof fn decide_next(campus: Campus, at: Int, cuts: SpecSet<Int>) {
   require 0 <= at < campus.ducts.size
+  claim is_mean(
+    chance_from(campus, at, cuts),
+    chance_from(campus, at + 1, cuts),
+    chance_from(campus, at + 1, cuts.with_key(at)),
+    campus.ducts[at].cut_chance,
+  )
 
-  spec chance = campus.ducts[at].cut_chance
-  claim units_from(campus, at, cuts)
-    == units_from(campus, at + 1, cuts) * (power(10, chance.places) - chance.units.value())
-      + units_from(campus, at + 1, cuts.with_key(at)) * chance.units.value()
-  claim places_from(campus, at) == chance.places + places_from(campus, at + 1)
+  later_places =
+    range_list(at + 1, campus.ducts.size).sum(duct => connectivity.decimal_places(campus, duct))
+  big.exponents_add(10, later_places, campus.ducts[at].cut_chance.places)
 }
 
-proof fn weighs_no_more(merged: Campus, campus: Campus, hubs: [Size], pairing: Pairing) {
-  require keeps_no_more(merged.places, campus, hubs), is_faithful(merged, campus, hubs, pairing)
-  require are_moved(
-    merged.ducts[pairing.merged_done..],
-    outside(campus.ducts[pairing.done..], hubs),
-    hubs,
-  )
-  decreases campus.ducts.size - pairing.done
+// Each campus's chance, over its undecided ducts.
+spec data Chances { original: Fraction, merged: Fraction }
 
-  // The ducts that vanish account for the extra decimal places.
-  spec extra = places_from(campus, pairing.done) - places_from(merged, pairing.merged_done)
-  claim extra >= 0
-  claim units_from(campus, pairing.done, pairing.cuts)
-    <= units_from(merged, pairing.merged_done, pairing.merged_cuts) * power(10, extra)
-
-  (p, q) = (pairing.done, pairing.merged_done)
-  if p == campus.ducts.size {
-    if connectivity.stays_connected(campus, pairing.cuts) {
-      connection_carries_over(merged, campus, hubs, pairing)
-    }
-  } else {
-    duct = campus.ducts[p]
-    whole = power(10, duct.cut_chance.places)
-    decide_next(campus, p, pairing.cuts)
-    if is_inside(duct, hubs) {
-      intact = Pairing { ..pairing, done: p + 1 }
-      weighs_no_more(merged, campus, hubs, intact)
-      weighs_no_more(merged, campus, hubs, Pairing { ..intact, cuts: pairing.cuts.with_key(p) })
-      rest = extra - duct.cut_chance.places
-      big.exponents_add(10, rest, duct.cut_chance.places)
-    } else {
-      prove is_moved(merged.ducts[q], duct, hubs)
-      decide_next(merged, q, pairing.merged_cuts)
-      intact = Pairing { ..pairing, done: p + 1, merged_done: q + 1 }
-      cut = Pairing {
-        ..intact,
-        cuts: pairing.cuts.with_key(p),
-        merged_cuts: pairing.merged_cuts.with_key(q),
-      }
-
-      weighs_no_more(merged, campus, hubs, intact)
-      weighs_no_more(merged, campus, hubs, cut)
-      average_is_below(
-        units_from(campus, p + 1, pairing.cuts),
-        units_from(campus, p + 1, cut.cuts),
-        units_from(merged, q + 1, pairing.merged_cuts),
-        units_from(merged, q + 1, cut.merged_cuts),
-        power(10, extra),
-        whole,
-        duct.cut_chance.units.value(),
-      )
-    }
+spec fn chances_at(merged: Campus, campus: Campus, pairing: Pairing) -> Chances {
+  Chances {
+    original: chance_from(campus, pairing.done, pairing.cuts),
+    merged: chance_from(merged, pairing.merged_done, pairing.merged_cuts),
   }
 }
 
-proof fn average_is_below(
-  a: Int,
-  b: Int,
-  above_a: Int,
-  above_b: Int,
-  scale: Int,
-  whole: Int,
-  part: Int,
+spec fn Chances.are_in_order(self) -> Bool {
+  @original.units * @merged.whole <= @merged.units * @original.whole
+}
+
+// The duct is decided in either campus or in both.
+proof fn fates_add_up(before: Chances, intact: Chances, cut: Chances, cut_chance: Chance) {
+  require intact.are_in_order(), cut.are_in_order()
+  require is_mean(before.original, intact.original, cut.original, cut_chance)
+    or (intact.original == before.original and cut.original == before.original)
+  require is_mean(before.merged, intact.merged, cut.merged, cut_chance)
+    or (intact.merged == before.merged and cut.merged == before.merged)
+  claim before.are_in_order()
+
+  average_is_below(
+    intact.original.units * intact.merged.whole,
+    cut.original.units * cut.merged.whole,
+    intact.merged.units * intact.original.whole,
+    cut.merged.units * cut.original.whole,
+    power(10, cut_chance.places),
+    cut_chance.units.value(),
+  )
+}
+
+proof fn average_is_below(a: Int, b: Int, above_a: Int, above_b: Int, whole: Int, part: Int) {
+  require a <= above_a, b <= above_b, 0 <= part <= whole
+
+  spec low = a * (whole - part) + b * part
+  spec high = above_a * (whole - part) + above_b * part
+  claim low <= high and low * whole <= high * whole
+}
+
+// `sources` are the ducts that the merged campus's were made from.
+proof fn weighs_no_more(
+  merged: Campus,
+  campus: Campus,
+  hubs: [Size],
+  sources: [Duct],
+  pairing: Pairing,
 ) {
-  require a <= above_a * scale, b <= above_b * scale, 0 <= part <= whole
-  claim a * (whole - part) + b * part <= (above_a * (whole - part) + above_b * part) * scale
+  require keeps_no_more(merged.places, campus, hubs), is_faithful(merged, campus, hubs, pairing)
+  require are_moved(merged.ducts, sources, hubs)
+  require is_among(outside(campus.ducts[pairing.done..], hubs), sources[pairing.merged_done..])
+  decreases campus.ducts.size - pairing.done + merged.ducts.size - pairing.merged_done
+  claim chances_at(merged, campus, pairing).are_in_order()
+
+  (p, q) = (pairing.done, pairing.merged_done)
+  ahead = outside(campus.ducts[p..], hubs)
+  if p == campus.ducts.size and q == merged.ducts.size {
+    if connectivity.stays_connected(campus, pairing.cuts) {
+      connection_carries_over(merged, campus, hubs, pairing)
+    }
+  } else if p < campus.ducts.size and is_inside(campus.ducts[p], hubs) {
+    // The original's next duct has vanished.
+    intact = Pairing { ..pairing, done: p + 1 }
+    cut = Pairing { ..intact, cuts: pairing.cuts.with_key(p) }
+    weighs_no_more(merged, campus, hubs, sources, intact)
+    weighs_no_more(merged, campus, hubs, sources, cut)
+    decide_next(campus, p, pairing.cuts)
+    fates_add_up(
+      chances_at(merged, campus, pairing),
+      chances_at(merged, campus, intact),
+      chances_at(merged, campus, cut),
+      campus.ducts[p].cut_chance,
+    )
+  } else if q < merged.ducts.size and is_among(ahead, sources[q + 1..]) {
+    // The merged campus's next duct is an extra one.
+    intact = Pairing { ..pairing, merged_done: q + 1 }
+    cut = Pairing { ..intact, merged_cuts: pairing.merged_cuts.with_key(q) }
+    weighs_no_more(merged, campus, hubs, sources, intact)
+    weighs_no_more(merged, campus, hubs, sources, cut)
+    decide_next(merged, q, pairing.merged_cuts)
+    fates_add_up(
+      chances_at(merged, campus, pairing),
+      chances_at(merged, campus, intact),
+      chances_at(merged, campus, cut),
+      merged.ducts[q].cut_chance,
+    )
+  } else {
+    prove p < campus.ducts.size and q < merged.ducts.size
+    prove ahead == [campus.ducts[p]] + outside(campus.ducts[p + 1..], hubs)
+    prove is_moved(merged.ducts[q], campus.ducts[p], hubs)
+    intact = Pairing { ..pairing, done: p + 1, merged_done: q + 1 }
+    cut = Pairing {
+      ..intact,
+      cuts: pairing.cuts.with_key(p),
+      merged_cuts: pairing.merged_cuts.with_key(q),
+    }
+
+    weighs_no_more(merged, campus, hubs, sources, intact)
+    weighs_no_more(merged, campus, hubs, sources, cut)
+    decide_next(campus, p, pairing.cuts)
+    decide_next(merged, q, pairing.merged_cuts)
+    fates_add_up(
+      chances_at(merged, campus, pairing),
+      chances_at(merged, campus, intact),
+      chances_at(merged, campus, cut),
+      campus.ducts[p].cut_chance,
+    )
+  }
 }
 
 proof fn merger_gives_a_ceiling(merged: Campus, campus: Campus, hubs: [Size], limit: Chance) {
   require is_merger(merged, campus, hubs), is_connection_chance(merged, limit)
   claim is_ceiling(limit, campus, hubs)
 
+  sources = outside(campus.ducts, hubs)
   prove every other: Campus, chance: Chance {
     if other.places == campus.places
-        and outside(other.ducts, hubs) == outside(campus.ducts, hubs)
+        and is_among(outside(other.ducts, hubs), sources)
         and is_connection_chance(other, chance) {
       not exceeds(chance, limit)
     }
   } by {
-    weighs_no_more(merged, other, hubs, Pairing {
+    weighs_no_more(merged, other, hubs, sources, Pairing {
       cuts: SpecSet<Int>(),
       done: 0,
       merged_cuts: SpecSet<Int>(),
       merged_done: 0,
     })
+  }
+}
 
-    big.exponents_add(10, chance.places - limit.places, limit.places)
+pub proof fn is_among_itself(ducts: [Duct]) {
+  claim is_among(ducts, ducts)
+
+  if ducts.size > 0 { is_among_itself(ducts[1..]) }
+}
+
+pub proof fn parts_join(part: [Duct], whole: [Duct], next_part: [Duct], next_whole: [Duct]) {
+  require is_among(part, whole), is_among(next_part, next_whole)
+  decreases whole.size
+  claim is_among(part + next_part, whole + next_whole)
+
+  if whole.size > 0 {
+    rest = if is_among(part, whole[1..]) { part } else { part[1..] }
+    parts_join(rest, whole[1..], next_part, next_whole)
   }
 }
