@@ -4,8 +4,21 @@ part proofs/ceilings
 import ./campus { Campus }
 import ./chance { Chance, exceeds }
 import ./connectivity { is_connection_chance }
+import ./dead_ends
 import ./merging
+import ./ordering
+import ./reliability
+import ./sweep
 import ./trench_sets { Branch, Offer, TrenchSet }
+
+// A branch's sets are counted only this far, to see whether a tight ceiling would pay.
+const max_counted_sets = 4096
+
+// Even the narrowest sweep takes about this much effort for each duct.
+const least_effort_per_duct = 200.0
+
+// A tight ceiling may take this much more effort than one set does, which keeps its memory modest.
+const max_extra_effort = 1e8
 
 // The campus with this set dug has no higher a chance than the ceiling.
 pub spec fn is_within(ceiling: Chance, campus: Campus, offer: Offer, set: TrenchSet) -> Bool {
@@ -34,4 +47,41 @@ pub fn rough(campus: Campus, offer: Offer, branch: Branch) -> Chance? {
   ceiling = try merging.ceiling(base, hubs)
   proof covered_sets_are_bounded(campus, offer, branch.base, base, hubs, ceiling)
   ceiling
+}
+
+// The chance with every option dug. That sweep can be far wider than any allowed set's, so this
+// returns none if it would take longer than trying them all, or too much memory.
+pub fn tight(campus: Campus, offer: Offer, branch: Branch) -> Chance? {
+  proved require offer.is_sound(branch)
+  claim if result is some(ceiling) { bounds(ceiling, campus, offer, branch) }
+
+  // Each option that's left out may need a new ceiling, so one is worth only its share of the sets.
+  survey = offer.survey_of([branch], max_counted_sets)
+  share = F64(survey.count) / F64(branch.options.size)
+  if share < 2.0 { return none }
+
+  fullest = branch.fullest()
+  site = offer.dig(campus, fullest)
+  hubs = dead_ends.hubs(site)
+  merged = merging.merge(site, hubs)
+  (effort, set_effort) = (effort_of(merged), effort_of(offer.dig(campus, survey.largest)))
+  if effort > min(share * set_effort, set_effort + max_extra_effort) { return none }
+
+  ceiling = reliability.connection_chance(sweep.diagram_of(merged))
+  proof covered_sets_are_bounded(campus, offer, fullest, site, hubs, ceiling)
+  ceiling
+}
+
+fn effort_of(campus: Campus) -> F64 {
+  ordering.estimated_effort(campus) + least_effort_per_duct * F64(campus.ducts.size)
+}
+
+// Orders the options to suit a tight ceiling. Those in dead ends go last, where they're ruled out
+// together.
+pub fn reordered(campus: Campus, offer: Offer, branch: Branch) -> Branch {
+  claim result.base == branch.base and is_permutation(result.options, branch.options)
+
+  hubs = dead_ends.hubs(offer.dig(campus, branch.fullest()))
+  options = branch.options.sorted_by(trench => merging.vanishes(offer.trenches[trench].duct, hubs))
+  Branch { ..branch, options }
 }

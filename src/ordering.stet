@@ -59,6 +59,11 @@ pub fn choose(campus: Campus) -> Order {
   Order { ducts: order, width: tour.width, effort: tour.effort }
 }
 
+// An effort that the chosen order won't exceed. It's quicker to find than the order.
+pub fn estimated_effort(campus: Campus) -> F64 {
+  greedy_tours(links_of(campus).map(them => them.keys()))[0].effort
+}
+
 // A rough measure of a sweep's memory. Each situation on the boundary has a count for each number
 // of cuts, and each count has a bit for each duct.
 pub fn estimated_cost(duct_count: Int, width: Int) -> F64 {

@@ -137,11 +137,20 @@ fn explore(campus: Campus, offer: Offer, buys: [Buy], branch: Branch) -> Finding
   claim accounts_for(campus, offer, buys, branch, result)
 
   // A branch of one set is as quick to try as to rule out.
-  if branch.options.size > 1
-      and ceilings.rough(campus, offer, branch) is some(ceiling)
+  if branch.options.size == 1 { return try_first(campus, offer, branch) }
+  if ceilings.rough(campus, offer, branch) is some(ceiling)
       and is_hopeless(offer, buys, branch, ceiling) {
     return none
   }
+
+  ceiling = ceilings.tight(campus, offer, branch) else return try_first(campus, offer, branch)
+  if is_hopeless(offer, buys, branch, ceiling) { return none }
+  try_first(campus, offer, ceilings.reordered(campus, offer, branch))
+}
+
+fn try_first(campus: Campus, offer: Offer, branch: Branch) -> Finding {
+  proved require offer.is_sound(branch)
+  claim accounts_for(campus, offer, [], branch, result)
 
   split = offer.split(branch)
   connection = reliability.connection_chance(sweep.diagram_of(offer.dig(campus, split.first)))

@@ -91,6 +91,17 @@ pub spec fn are_distinct(trenches: [Size]) -> Bool {
 
 pub fn TrenchSet.size(self) -> Size { @is_dug.count(is_dug => is_dug) }
 
+// The base with every option dug, as if they were free. It needn't be allowed.
+pub fn Branch.fullest(self) -> TrenchSet {
+  claim every trench: Size {
+    result.has(trench) == (@base.has(trench) or @options.has(trench))
+  }
+
+  var set = @base
+  for trench in @options { set.is_dug[trench] = true }
+  set
+}
+
 pub fn Offer.empty_set(self) -> TrenchSet {
   claim @allows(result) and result.cost.units == 0 and not result.is_dug.has(true)
 
@@ -184,8 +195,13 @@ pub fn Offer.split(self, branch: Branch) -> Split {
 }
 
 // Counts the allowed sets, but stops at `limit` of them.
-pub fn Offer.survey(self, limit: Int) -> Survey {
-  var count = 0, largest = @empty_set(), pending = @branches(@positions())
+pub fn Offer.survey(self, limit: Int) -> Survey { @survey_of(@branches(@positions()), limit) }
+
+// The same for the sets of just these branches.
+pub fn Offer.survey_of(self, take pending: List<Branch>, limit: Int) -> Survey {
+  proved require every branch in pending { @is_sound(branch) }
+
+  var count = 0, largest = @empty_set()
   while count < limit and pending.pop() is some(branch) {
     invariant every other in pending { @is_sound(other) }
 
