@@ -67,8 +67,14 @@ cmp out edited
 campus 20 15 140 > site.map
 check_plan 't2 t3 t9 t14 t17'
 
-# A tenant's hall and gate hang off one vault, so only a trench between them helps.
+# With costs from 5 to 200 thousand, it buys up to 15. The limit leaves room for the other scripts,
+# which run at the same time.
 scattered="$(dirname "$0")/scattered.map"
+timeout 120 "$PROGRAM" "$scattered" --plan > out 2> err
+expect_line out '^Plan within .*: t0 t1 t2 t5 t6 t8 t9 t10 t13 t14 t16, for €524,000\.00$'
+test "$(cksum < out)" = '60813673 21429'
+
+# A tenant's hall and gate hang off one vault, so only a trench between them helps.
 {
   awk 'BEGIN { split("23 72 131 15 54 120 138 31 68 16 82 30 126 140 124 17 117 32 97 34", costs) }
     $1 == "trench" { $6 = costs[++count] * 1000 } { print }' "$scattered"
