@@ -4,11 +4,12 @@
 import ./campus { Campus }
 import ./skeleton { Neighbors, Skeleton }
 
-// `width` is the most boundary points after any place's ducts. `effort` only serves to compare.
+// `width` is the most boundary points after any place's ducts. `effort` is a guess at the sweep's
+// time, of which a core does some ten million a second.
 pub data Order { ducts: List<Size>, width: Int, effort: F64 }
 
-// An order of the places, measured in the same way.
-data Tour { places: List<Size>, width: Int, effort: F64 }
+// An order of the places. Its `effort` counts only what depends on that order.
+data Tour { places: List<Size> = [], width: Int = 0, effort: F64 = 0.0 }
 
 // How many places to try starting from. More seldom finds a better order.
 const max_starts = 48
@@ -56,13 +57,16 @@ pub fn choose(campus: Campus) -> Order {
     walk.visit(neighbors, place)
   }
 
-  Order { ducts: order, width: tour.width, effort: tour.effort }
+  Order { ducts: order, width: tour.width, effort: tour.effort + overhead(campus) }
 }
 
 // An effort that the chosen order won't exceed. It's quicker to find than the order.
 pub fn estimated_effort(campus: Campus) -> F64 {
-  greedy_tours(links_of(campus).map(them => them.keys()))[0].effort
+  greedy_tours(links_of(campus).map(them => them.keys()), 1)[0].effort + overhead(campus)
 }
+
+// Even the narrowest sweep takes about this much effort.
+fn overhead(campus: Campus) -> F64 { 200.0 * F64(campus.ducts.size) }
 
 // A rough measure of a sweep's memory. Each situation on the boundary has a count for each number
 // of cuts, and each count has a bit for each duct.
@@ -85,13 +89,13 @@ fn links_of(campus: Campus) -> Links {
 // A greedy walk sees only one place ahead, so manholes hide the map's shape from it, and a long
 // duct can lead it astray. So if the sweep would be costly, walks of the skeleton are refined too.
 fn best_tour(neighbors: Neighbors) -> Tour {
-  greedy = greedy_tours(neighbors)[0]
+  greedy = greedy_tours(neighbors, 1)[0]
   price = effort_per_refinement * F64(neighbors.size)
   if greedy.effort < price { return greedy }
 
   skeleton = Skeleton(neighbors)
   var best = greedy
-  for done, rough in greedy_tours(skeleton.neighbors).first_items(max_refinements) {
+  for done, rough in greedy_tours(skeleton.neighbors, max_refinements) {
     if best.effort < price * F64(done + 1) { break }
     tour = refine(neighbors, skeleton.unfold(refine(skeleton.neighbors, rough.places).places))
     if tour.effort < best.effort and tour.width <= greedy.width { best = tour }
@@ -100,56 +104,64 @@ fn best_tour(neighbors: Neighbors) -> Tour {
   if best.effort <= clear_gain * greedy.effort { best } else { greedy }
 }
 
-// Walks from many starts, and returns the tours with the least effort first.
-fn greedy_tours(neighbors: Neighbors) -> List<Tour> {
+// Walks from many starts, and returns the best `count` tours, with the least effort first.
+fn greedy_tours(neighbors: Neighbors, count: Size) -> List<Tour> {
   start_count = min(neighbors.size, max_starts)
   var tours = List<Tour>()
   for attempt in 0..start_count {
     for tie_break in TieBreak.all {
-      tours.push(walk_from(neighbors, attempt * neighbors.size / start_count, tie_break))
+      limit = tours.get(count - 1)?.effort
+      tour =
+        walk_from(neighbors, attempt * neighbors.size / start_count, tie_break, limit) else continue
+      tours.insert(tours.partition_point(other => other.effort <= tour.effort), tour)
+      tours.truncate(count)
     }
   }
 
-  tours.sort_by(tour => tour.effort)
   tours
 }
 
-// Visits every place, always taking the one that widens the boundary least.
-fn walk_from(neighbors: Neighbors, start: Size, tie_break: TieBreak) -> Tour {
+// Visits every place, always taking the one that widens the boundary least. Gives up if the effort
+// reaches `limit`.
+fn walk_from(neighbors: Neighbors, start: Size, tie_break: TieBreak, limit: F64?) -> Tour? {
   // These are the unvisited neighbors of the visited places, oldest first.
   var candidates: List<Size> = [start]
-  var walk = Walk(neighbors), places = List<Size>(), widths = List<Int>()
+  var walk = Walk(neighbors), tour = Tour {}
   for _ in neighbors {
     place = walk.take_best(neighbors, edit candidates, tie_break)
     for other in neighbors[place] {
-      if not walk.is_visited[other] { candidates.push_unique(other) }
+      is_new = walk.unvisited_neighbors[other] == neighbors[other].size
+      if is_new and not walk.is_visited[other] { candidates.push(other) }
     }
 
     walk.visit(neighbors, place)
-    places.push(place)
-    widths.push(walk.width)
+    tour.add(place, walk.width)
+    if limit is some(effort) and tour.effort >= effort { return none }
   }
 
-  Tour(places, widths)
+  tour
 }
 
-fn Tour.new(take places: List<Size>, widths: [Int]) -> Tour {
-  width = widths.max() else panic("a campus has places")
-  Tour { places, width, effort: widths.sum(effort_at) }
+fn Tour.add(edit self, place: Size, width_after: Int) {
+  @places.push(place)
+  @width = max(@width, width_after)
+  @effort += effort_at(width_after)
 }
 
 // Moves each place to where it costs least, until a whole round of that saves little.
 fn refine(neighbors: Neighbors, take places: List<Size>) -> Tour {
   var earlier_effort = F64.infinity()
   loop {
-    var walk = Walk(neighbors), widths = List<Int>()
+    var walk = Walk(neighbors), tour = Tour {}
     for start in 0..places.size by stretch_size / 2 {
       edit stretch = places[start..min(start + stretch_size, places.size)]
       for place in copy stretch { walk.reposition(neighbors, edit stretch, place) }
-      widths.append(walk.follow(neighbors, stretch.first_items(stretch_size / 2)))
+      for place in stretch.first_items(stretch_size / 2) {
+        walk.visit(neighbors, place)
+        tour.add(place, walk.width)
+      }
     }
 
-    tour = Tour(places, widths)
     if tour.effort >= 0.95 * earlier_effort { return tour }
     earlier_effort = tour.effort
   }
@@ -203,18 +215,14 @@ fn Walk.reposition(edit self, neighbors: Neighbors, edit stretch: [Size], place:
   stretch.copy_from(others)
 }
 
-// Visits these places, and returns the width after each.
-fn Walk.follow(edit self, neighbors: Neighbors, places: [Size]) -> List<Int> {
-  places.map(place => {
+// Returns the width after a visit to each of these places in turn, and takes the visits back.
+fn Walk.look_ahead(edit self, neighbors: Neighbors, places: [Size]) -> List<Int> {
+  width = @width
+  widths = places.map(place => {
     @visit(neighbors, place)
     @width
   })
-}
 
-// Returns what `follow` would, and takes the visits back.
-fn Walk.look_ahead(edit self, neighbors: Neighbors, places: [Size]) -> List<Int> {
-  width = @width
-  widths = @follow(neighbors, places)
   for place in places {
     @is_visited[place] = false
     for other in neighbors[place] { @unvisited_neighbors[other] += 1 }
