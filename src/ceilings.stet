@@ -14,9 +14,6 @@ import ./trench_sets { Branch, Offer, TrenchSet }
 // A branch's sets are counted only this far, to see whether a tight ceiling would pay.
 const max_counted_sets = 4096
 
-// Even the narrowest sweep takes about this much effort for each duct.
-const least_effort_per_duct = 200.0
-
 // A tight ceiling may take this much more effort than one set does, which keeps its memory modest.
 const max_extra_effort = 1e8
 
@@ -32,6 +29,17 @@ pub spec fn is_within(ceiling: Chance, campus: Campus, offer: Offer, set: Trench
 pub spec fn bounds(ceiling: Chance, campus: Campus, offer: Offer, branch: Branch) -> Bool {
   every set: TrenchSet {
     if branch.holds(set) { is_within(ceiling, campus, offer, set) }
+  }
+}
+
+// It bounds every set that's made from the branch's base and options.
+pub spec fn bounds_subsets(ceiling: Chance, campus: Campus, offer: Offer, branch: Branch) -> Bool {
+  every set: TrenchSet {
+    if (every trench in 0..set.is_dug.size {
+      if set.has(trench) { branch.base.has(trench) or branch.options.has(trench) }
+    }) {
+      is_within(ceiling, campus, offer, set)
+    }
   }
 }
 
@@ -53,7 +61,7 @@ pub fn rough(campus: Campus, offer: Offer, branch: Branch) -> Chance? {
 // returns none if it would take longer than trying them all, or too much memory.
 pub fn tight(campus: Campus, offer: Offer, branch: Branch) -> Chance? {
   proved require offer.is_sound(branch)
-  claim if result is some(ceiling) { bounds(ceiling, campus, offer, branch) }
+  claim if result is some(ceiling) { bounds_subsets(ceiling, campus, offer, branch) }
 
   // Each option that's left out may need a new ceiling, so one is worth only its share of the sets.
   survey = offer.survey_of([branch], max_counted_sets)
@@ -64,7 +72,8 @@ pub fn tight(campus: Campus, offer: Offer, branch: Branch) -> Chance? {
   site = offer.dig(campus, fullest)
   hubs = dead_ends.hubs(site)
   merged = merging.merge(site, hubs)
-  (effort, set_effort) = (effort_of(merged), effort_of(offer.dig(campus, survey.largest)))
+  effort = ordering.estimated_effort(merged)
+  set_effort = ordering.estimated_effort(offer.dig(campus, survey.largest))
   if effort > min(share * set_effort, set_effort + max_extra_effort) { return none }
 
   ceiling = reliability.connection_chance(sweep.diagram_of(merged))
@@ -72,16 +81,23 @@ pub fn tight(campus: Campus, offer: Offer, branch: Branch) -> Chance? {
   ceiling
 }
 
-fn effort_of(campus: Campus) -> F64 {
-  ordering.estimated_effort(campus) + least_effort_per_duct * F64(campus.ducts.size)
+// Roughly the effort of the branch's tight ceiling.
+pub fn tight_effort(campus: Campus, offer: Offer, branch: Branch) -> F64 {
+  site = offer.dig(campus, branch.fullest())
+  ordering.estimated_effort(merging.merge(site, dead_ends.hubs(site)))
 }
 
-// Orders the options to suit a tight ceiling. Those in dead ends go last, where they're ruled out
-// together.
+// Orders the options to suit a tight ceiling. That ignores the either lines and the costs, so
+// rivals and dear trenches are decided first. Those in dead ends go last, to be ruled out together.
 pub fn reordered(campus: Campus, offer: Offer, branch: Branch) -> Branch {
   claim result.base == branch.base and is_permutation(result.options, branch.options)
 
   hubs = dead_ends.hubs(offer.dig(campus, branch.fullest()))
-  options = branch.options.sorted_by(trench => merging.vanishes(offer.trenches[trench].duct, hubs))
+  options = branch.options.sorted_by(option => {
+    trench = offer.trenches[option]
+    has_no_rival = not offer.rivals.any(line => line.has(option))
+    (merging.vanishes(trench.duct, hubs), has_no_rival, -trench.cost.units)
+  })
+
   Branch { ..branch, options }
 }

@@ -9,19 +9,33 @@ import ./campus { Campus, Euros }
 import ./ceilings
 import ./chance { Chance, exceeds, is_difference }
 import ./connectivity { is_connection_chance }
+import ./ordering
 import ./reliability
 import ./sweep
 import ./trench_sets { Branch, Offer, TrenchSet }
 import ./trenches { Appraisal }
 
-// How many branches are explored at once. It keeps the cores busy, and the search's memory small.
-const batch_size = 256
+// The fewest branches that are explored at once. More would keep the cores busier, but a branch
+// can't be ruled out by a set that its own batch finds.
+const min_batch_size = 32
+
+// A quick search may spend the effort of this many tight ceilings, but no more than a few seconds.
+const patience_in_ceilings = 300.0
+const max_patience = 1e8
+
+// A quick search uses only rough ceilings, which are enough for most maps, and gives up after this
+// much effort. A thorough one uses tight ceilings too. It has to start afresh, since those work
+// best with the trenches decided in another order.
+type Manner = quick(patience: F64) | thorough
 
 // `connection` is the campus's chance once the whole set is dug.
 pub data Buy { set: TrenchSet, connection: Chance }
 
-// What a branch's first set buys, and the branches that hold its other sets.
-data Finding { buy: Buy, rest: List<Branch> }
+// A branch that's still to be explored, and its tight ceiling if that's known already.
+data Lead { branch: Branch, ceiling: Chance? = none }
+
+// What a branch's first set buys, the branches that hold its other sets, and the sweep's effort.
+data Finding { buy: Buy, rest: List<Lead>, effort: F64 }
 
 // The set is allowed, and the chance is that of the campus with just its trenches dug.
 pub spec fn is_possible(campus: Campus, offer: Offer, buy: Buy) -> Bool {
@@ -90,27 +104,56 @@ pub fn best_buys(campus: Campus, today: Chance, offer: Offer, ranking: [Appraisa
   claim are_best_buys(campus, offer, result)
   claim is_unbeaten(result[result.size - 1].connection, campus, offer)
 
+  order = best_first(offer, ranking)
+  tight_effort = offer.branches(order).sum(branch => ceilings.tight_effort(campus, offer, branch))
+  patience = min(patience_in_ceilings * tight_effort, max_patience)
+  if search(campus, today, offer, order, :quick(patience)) is some(buys) { return buys }
+  search(campus, today, offer, order, :thorough) else panic("only a quick search gives up")
+}
+
+fn search(
+  campus: Campus,
+  today: Chance,
+  offer: Offer,
+  order: [Size],
+  manner: Manner,
+) -> List<Buy>? {
+  proved require is_connection_chance(campus, today), offer.is_each_trench_once(order)
+  claim result is not none or manner is :quick(_)
+  claim if result is some(buys) {
+    are_best_buys(campus, offer, buys)
+      and is_unbeaten(buys[buys.size - 1].connection, campus, offer)
+  }
+
   var buys: List<Buy> = [Buy { set: offer.empty_set(), connection: today }]
-  var pending = offer.branches(best_first(offer, ranking))
+  var pending = offer.branches(order).map(branch => Lead { branch }), effort = 0.0
   proof search_begins(campus, offer, buys, pending)
   while not pending.is_empty() {
-    invariant is_ladder(campus, offer, buys) and every branch in pending { offer.is_sound(branch) }
+    invariant is_ladder(campus, offer, buys)
+      and every lead in pending { is_sound_lead(campus, offer, lead) }
     invariant loses_nothing(campus, offer, buys, pending, [])
 
+    if manner is :quick(patience) and effort > patience { return none }
+
+    // Only a set that costs no more can rule a branch out, so the cheapest branches go first.
     spec before = pending
+    pending.sort_by_int(lead => -offer.least_cost(lead.branch).units)
+    batch_size = max(min_batch_size, pending.size / 8)
     batch = pending.split_off(max(pending.size - batch_size, 0))
-    findings = parallel.map(batch, branch => explore(campus, offer, buys, branch))
+    findings = parallel.map(batch, lead => explore(campus, offer, buys, lead, manner))
     proof batch_loses_nothing(campus, offer, buys, before, pending, batch, findings)
     for done, found in findings {
       invariant is_ladder(campus, offer, buys)
-        and every branch in pending { offer.is_sound(branch) }
+        and every lead in pending { is_sound_lead(campus, offer, lead) }
       invariant loses_nothing(campus, offer, buys, pending, findings[done..])
 
       finding = found else continue
       spec earlier = buys
+      proof cost_is_not_negative(campus, offer, finding.buy)
       consider(edit buys, finding.buy)
       proof finding_is_absorbed(campus, offer, earlier, buys, pending, findings[done..], finding)
       pending.extend(finding.rest)
+      effort += finding.effort
     }
   }
 
@@ -118,7 +161,8 @@ pub fn best_buys(campus: Campus, today: Chance, offer: Offer, ranking: [Appraisa
   buys
 }
 
-// Deciding the most helpful trenches first finds good sets early, and leaves branches low ceilings.
+// Deciding the most helpful trenches first finds good sets early, and lowers the rough ceilings
+// soonest.
 fn best_first(offer: Offer, ranking: [Appraisal]) -> List<Size> {
   claim offer.is_each_trench_once(result)
 
@@ -132,31 +176,53 @@ fn best_first(offer: Offer, ranking: [Appraisal]) -> List<Size> {
 }
 
 // Returns none if no set in the branch can be the plan at any budget.
-fn explore(campus: Campus, offer: Offer, buys: [Buy], branch: Branch) -> Finding? {
-  proved require offer.is_sound(branch)
-  claim accounts_for(campus, offer, buys, branch, result)
+fn explore(campus: Campus, offer: Offer, buys: [Buy], lead: Lead, manner: Manner) -> Finding? {
+  proved require is_sound_lead(campus, offer, lead)
+  claim accounts_for(campus, offer, buys, lead.branch, result)
+
+  branch = lead.branch
+  if lead.ceiling is some(known) {
+    return if is_hopeless(offer, buys, branch, known) {
+      none
+    } else {
+      try_first(campus, offer, lead)
+    }
+  }
 
   // A branch of one set is as quick to try as to rule out.
-  if branch.options.size == 1 { return try_first(campus, offer, branch) }
-  if ceilings.rough(campus, offer, branch) is some(ceiling)
-      and is_hopeless(offer, buys, branch, ceiling) {
+  if branch.options.size == 1 { return try_first(campus, offer, lead) }
+  if ceilings.rough(campus, offer, branch) is some(rough)
+      and is_hopeless(offer, buys, branch, rough) {
     return none
   }
 
-  ceiling = ceilings.tight(campus, offer, branch) else return try_first(campus, offer, branch)
-  if is_hopeless(offer, buys, branch, ceiling) { return none }
-  try_first(campus, offer, ceilings.reordered(campus, offer, branch))
+  if manner is :quick(_) { return try_first(campus, offer, lead) }
+  tight = ceilings.tight(campus, offer, branch) else return try_first(campus, offer, lead)
+  if is_hopeless(offer, buys, branch, tight) { return none }
+  try_first(campus, offer, Lead {
+    branch: ceilings.reordered(campus, offer, branch),
+    ceiling: tight,
+  })
 }
 
-fn try_first(campus: Campus, offer: Offer, branch: Branch) -> Finding {
-  proved require offer.is_sound(branch)
-  claim accounts_for(campus, offer, [], branch, result)
+fn try_first(campus: Campus, offer: Offer, lead: Lead) -> Finding {
+  proved require is_sound_lead(campus, offer, lead)
+  claim accounts_for(campus, offer, [], lead.branch, result)
 
-  split = offer.split(branch)
-  connection = reliability.connection_chance(sweep.diagram_of(offer.dig(campus, split.first)))
+  split = offer.split(lead.branch)
+  dug = offer.dig(campus, split.first)
+  order = ordering.choose(dug)
+  connection = reliability.connection_chance(sweep.build(dug, order.ducts))
   buy = Buy { set: split.first, connection }
   proof set_has_one_chance(campus, offer, buy)
-  Finding { buy, rest: split.rest }
+
+  // A branch that has lost none of the trenches has the same tight ceiling.
+  is_dug = lead.branch.fullest().is_dug
+  rest = split.rest.map(branch => {
+    Lead { branch, ceiling: if branch.fullest().is_dug == is_dug { lead.ceiling } else { none } }
+  })
+
+  Finding { buy, rest, effort: order.effort }
 }
 
 // Says whether the price of the branch's cheapest set already buys one that none of them can beat.

@@ -5,7 +5,12 @@ import ./model
 
 fn buys_for(campus: Campus, offer: Offer) -> List<Buy> {
   today = reliability.connection_chance(sweep.diagram_of(campus))
-  best_buys(campus, today, offer, trenches.advise(campus, today, offer.trenches, none).ranking)
+  ranking = trenches.advise(campus, today, offer.trenches, none).ranking
+  buys = best_buys(campus, today, offer, ranking)
+
+  // A small map seldom needs the thorough search, so every test tries that too.
+  expect search(campus, today, offer, best_first(offer, ranking), :thorough) == buys
+  buys
 }
 
 fn names(offer: Offer, buy: Buy) -> Text {
@@ -77,7 +82,8 @@ test "thirty trenches that can't help neither change the buys nor hold them up" 
 }
 
 test "more branches than one batch holds are all explored" {
-  // Trenches between all the kept places have no ceiling, so each of the 1,024 sets is tried.
+  // Trenches between all the kept places have no rough ceiling, and most of the 1,024 sets tie with
+  // others.
   twins = List.filled_by(10, i => "t{i}")
   proposals = twins.map(name => "trench {name} a b 0.5 1\n").join("")
   expect buys_on("{proposals}budget 10") == List.filled_by(11, count => twins[..count].join(" "))

@@ -10,8 +10,8 @@ spec fn is_matched(buy: Buy, buys: [Buy]) -> Bool {
   any other in buys { is_matched_by(buy, other) }
 }
 
-spec fn is_held(buy: Buy, branches: [Branch]) -> Bool {
-  any branch in branches { branch.holds(buy.set) }
+spec fn is_held(buy: Buy, leads: [Lead]) -> Bool {
+  any lead in leads { lead.branch.holds(buy.set) }
 }
 
 spec fn is_found(buy: Buy, found: Finding?) -> Bool {
@@ -39,7 +39,7 @@ spec fn loses_nothing(
   campus: Campus,
   offer: Offer,
   buys: [Buy],
-  pending: [Branch],
+  pending: [Lead],
   findings: [Finding?],
 ) -> Bool {
   every buy: Buy {
@@ -51,10 +51,19 @@ spec fn loses_nothing(
   }
 }
 
+spec fn is_sound_lead(campus: Campus, offer: Offer, lead: Lead) -> Bool {
+  offer.is_sound(lead.branch)
+    and if lead.ceiling is some(ceiling) {
+      ceilings.bounds_subsets(ceiling, campus, offer, lead.branch)
+    } else {
+      true
+    }
+}
+
 spec fn is_sound_finding(campus: Campus, offer: Offer, found: Finding?) -> Bool {
   finding = found else return true
   is_possible(campus, offer, finding.buy)
-    and every branch in finding.rest { offer.is_sound(branch) }
+    and every lead in finding.rest { is_sound_lead(campus, offer, lead) }
 }
 
 spec fn accounts_for(
@@ -118,6 +127,11 @@ proof fn set_has_one_chance(campus: Campus, offer: Offer, buy: Buy) {
   }
 }
 
+proof fn cost_is_not_negative(campus: Campus, offer: Offer, buy: Buy) {
+  require is_possible(campus, offer, buy)
+  claim buy.set.cost.units >= 0
+}
+
 proof fn empty_set_adds_nothing(offer: Offer, set: TrenchSet, count: Int) {
   require not set.is_dug.has(true)
   decreases count
@@ -126,12 +140,12 @@ proof fn empty_set_adds_nothing(offer: Offer, set: TrenchSet, count: Int) {
   if count > 0 { empty_set_adds_nothing(offer, set, count - 1) }
 }
 
-proof fn search_begins(campus: Campus, offer: Offer, buys: [Buy], pending: [Branch]) {
+proof fn search_begins(campus: Campus, offer: Offer, buys: [Buy], pending: [Lead]) {
   require buys.size == 1, is_connection_chance(campus, buys[0].connection)
   require offer.allows(buys[0].set), not buys[0].set.is_dug.has(true), buys[0].set.cost.units == 0
   require every set: TrenchSet {
     if offer.allows(set) and set.is_dug.has(true) {
-      any branch in pending { branch.holds(set) }
+      any lead in pending { lead.branch.holds(set) }
     }
   }
 
@@ -145,14 +159,14 @@ proof fn batch_loses_nothing(
   campus: Campus,
   offer: Offer,
   buys: [Buy],
-  before: [Branch],
-  pending: [Branch],
-  batch: [Branch],
+  before: [Lead],
+  pending: [Lead],
+  batch: [Lead],
   findings: [Finding?],
 ) {
-  require loses_nothing(campus, offer, buys, before, []), before == pending + batch
+  require loses_nothing(campus, offer, buys, before, []), is_permutation(pending + batch, before)
   require findings.size == batch.size
-  require every at, branch in batch { accounts_for(campus, offer, buys, branch, findings[at]) }
+  require every at, lead in batch { accounts_for(campus, offer, buys, lead.branch, findings[at]) }
   claim loses_nothing(campus, offer, buys, pending, findings)
   claim every found in findings { is_sound_finding(campus, offer, found) }
 }
@@ -173,7 +187,7 @@ proof fn finding_is_absorbed(
   offer: Offer,
   before: [Buy],
   after: [Buy],
-  pending: [Branch],
+  pending: [Lead],
   findings: [Finding?],
   finding: Finding,
 ) {
