@@ -19,9 +19,11 @@ import ./trenches { Appraisal }
 // can't be ruled out by a set that its own batch finds.
 const min_batch_size = 32
 
-// A quick search may spend the effort of this many tight ceilings, but no more than a few seconds.
-const patience_in_ceilings = 300.0
-const max_patience = 1e8
+// A thorough search takes roughly the effort of this many of its first tight ceiling, at most.
+const ceilings_per_search = 300.0
+
+// This effort takes four cores a few seconds.
+const modest_effort = 1e8
 
 // A quick search uses only rough ceilings, which are enough for most maps, and gives up after this
 // much effort. A thorough one uses tight ceilings too. It has to start afresh, since those work
@@ -105,10 +107,18 @@ pub fn best_buys(campus: Campus, today: Chance, offer: Offer, ranking: [Appraisa
   claim is_unbeaten(result[result.size - 1].connection, campus, offer)
 
   order = best_first(offer, ranking)
-  tight_effort = offer.branches(order).sum(branch => ceilings.tight_effort(campus, offer, branch))
-  patience = min(patience_in_ceilings * tight_effort, max_patience)
+  patience = patience_for(campus, offer, order)
   if search(campus, today, offer, order, :quick(patience)) is some(buys) { return buys }
   search(campus, today, offer, order, :thorough) else panic("only a quick search gives up")
+}
+
+// A quick search gets a few seconds, or less if a thorough one would be done by then. It gets
+// longer where there are so many trenches that even one tight ceiling would take longer.
+fn patience_for(campus: Campus, offer: Offer, order: [Size]) -> F64 {
+  proved require offer.is_each_trench_once(order)
+
+  tight_effort = offer.branches(order).sum(branch => ceilings.tight_effort(campus, offer, branch))
+  min(ceilings_per_search * tight_effort, tight_effort + modest_effort)
 }
 
 fn search(
