@@ -459,6 +459,41 @@ test "forty trenches get no warning if few of their sets are allowed" with scena
   })
 }
 
+fn percent_warning(line: Int, chance: Str, percentage: Str) -> Text {
+  "fibercuts: line {line}: the chance {chance} has no %, so it's read as {percentage}%\n"
+}
+
+test "a forgotten % gets a warning, and the report of the map as it's read" with scenarios {
+  text = sample.utf8() else panic("the sample is text")
+  with_tool(() => {
+    result = run_command("-", input: text.replace("0.2%", "0.2"))
+    expect result.stdout.contains("Recommended within €75,000.00: north-spur")
+    expect result == CommandResult {
+      stdout: run_command("-", input: text.replace("0.2%", "20%")).stdout,
+      stderr: percent_warning(20, "0.2", "20"),
+    }
+  })
+}
+
+test "the first chance that lacks its % is given as written, unless it's zero" with scenarios {
+  input = """
+    keep hall gate
+    place vault
+    duct tunnel hall vault 0.0
+    trench spur hall gate 0.0040 9000
+    duct fence gate vault 1
+    duct drive gate vault 2%
+    budget 9000
+    """
+  with_tool(() => {
+    expect run_command("-", input: input).stderr == percent_warning(4, "0.0040", "0.4")
+    expect run_command(
+      "-",
+      input: "keep hall gate\nduct drive hall gate 1\ntrench spur hall gate 2% 9000",
+    ).stderr == percent_warning(2, "1", "100")
+  })
+}
+
 fn refused(exit_code: u8, message: Str) -> CommandResult {
   CommandResult { exit_code, stderr: "fibercuts: {message}\n" }
 }
