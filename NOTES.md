@@ -16,6 +16,7 @@
 10. Without `--plan`, none of the plan's work is done, and `either` lines change neither the report nor the warning.
 11. With `--keep`, every chance, count, cut, recommendation and plan is for just the places that I named.
 12. Without `--keep`, the report and the warning are for the places on the map's `keep` lines.
+13. A map that mixes `%` with a nonzero chance that lacks it never gets a report without a warning of that, and no other map gets that warning.
 
 ## Other rules
 - Ducts are cut independently of each other. Two that one digger would cut together should be entered as one duct, or the chance comes out too hopeful.
@@ -39,6 +40,7 @@
 - `--keep` takes the next argument as one name, even if it starts with a dash or has a comma.
 - Two ducts may join the same places, but a duct can't start and end at one place. A trench joins places that the map declares.
 - No two ducts or trenches share a name. Names are compared exactly as they're spelled, including case and accents.
+- The warning of a missing `%` looks at every duct and trench, even one that's unaffordable or that can't affect the places that I keep. It names only the first, and gives every digit of it.
 - An amount with a comma, a sign or more than two decimals is refused, so "48.000" is never read as 48 euros. So is one above 92 quadrillion euros.
 - A `#` that touches the word before it is refused, so `gate#2` is never read as `gate` and a comment.
 - Any kind of space separates words, including a no-break space. An invisible character, such as a zero-width space or joiner, is refused unless it's in a comment.

@@ -92,6 +92,12 @@ A map is UTF-8 text. Its lines may come in any order, and a `#` at the start of 
 
 Ducts are cut independently of each other, and all the fibers in one fail together. Give every chance for the same period, such as a year.
 
+A chance with no `%` is a fraction of 1. If any duct or trench has a `%` in its chance, the first whose chance has none and isn't zero gets a warning on standard error:
+
+    fibercuts: line 20: the chance 0.2 has no %, so it's read as 20%
+
+It comes before any warning of a costly map, and changes neither the report nor the exit code. A run that's refused gets only its refusal.
+
 ## How large a map can be
 
 The command sweeps through the ducts, and tracks only which points on the boundary of the swept part are still joined. So its cost depends mostly on its *width*, the most points that are on the boundary at once, and then on the number of ducts. Each trench adds a sweep, and several run at once.

@@ -72,9 +72,14 @@ pub fn Chance.minus(self, other: Chance) -> Chance? {
 }
 
 // Every digit, as in "0.000012345".
-pub fn Chance.exact_text(self) -> Text {
-  digits = @units.decimal().pad_start(@places + 1, '0')
-  point = digits.size - @places
+pub fn Chance.exact_text(self) -> Text { decimal_text(@units, @places) }
+
+// Every digit, as in "0.0012345%".
+pub fn Chance.percent_text(self) -> Text { "{decimal_text(@padded(2), @places)}%" }
+
+fn decimal_text(units: Nat, places: Size) -> Text {
+  digits = units.decimal().pad_start(places + 1, '0')
+  point = digits.size - places
   "{digits[..point]}.{digits[point..]}0".without_trailing_zeros()
 }
 

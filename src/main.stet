@@ -91,6 +91,15 @@ fn offer_in_force(map: MapFile, options: Options) -> Offer? {
   Offer { trenches: map.trenches, rivals: map.rivals, budget: try budget_in_force(map, options) }
 }
 
+fn warn_of_missing_percent(map: MapFile) {
+  chance = map.missing_percent else return
+
+  // Log.line would cut a long chance short.
+  io.print_error(
+    "fibercuts: line {chance.line_number}: the chance {chance.text} has no %, so it's read as {chance.value.percent_text()}"
+  )
+}
+
 // `order` is that of today's sweep. A trench's sweep has one more duct, and may be wider. The
 // plan's sweeps are judged by that of its largest set.
 fn warn_if_costly(map: MapFile, options: Options, order: ordering.Order) {
@@ -160,6 +169,7 @@ fn print_report(map: MapFile, options: Options, print: fn([u8]) fails io.Error) 
       and total.value() == cuts.remaining().size
   }
 
+  warn_of_missing_percent(map)
   print(report.summary(map.campus))
   order = ordering.choose(map.campus)
   warn_if_costly(map, options, order)

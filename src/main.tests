@@ -130,7 +130,7 @@ test "either lines leave the ranking and the recommendation as they are" with sc
   input = "{chain}{proposals}budget 20000\n"
   with_tool(() => {
     expect run_command("-", input: "either direct second-west-cheap\n{input}either spur direct")
-      == run_command("-", input: input)
+      == run_command("-", input: "\n{input}")
   })
 }
 

@@ -10,8 +10,11 @@ pub data MapFile {
   trenches: List<Trench>,
   rivals: List<Set<Size>> = [],
   budget: Euros?,
-  place_line_numbers: List<Int> = [],  // The line that declares each place.
+  place_line_numbers: List<Int> = [],      // The line that declares each place.
+  missing_percent: WrittenChance? = none,  // A chance whose % may have been forgotten.
 }
+
+pub data WrittenChance { line_number: Int, text: Text, value: Chance }
 
 spec fn is_end_of(ducts: [Duct], place: Int) -> Bool {
   any duct in ducts { duct.from == place or duct.to == place }
@@ -82,10 +85,17 @@ pub fn parse(text: Str) -> MapFile {
     rivals: reader.rivals,
     budget: reader.budget,
     place_line_numbers: reader.place_line_numbers,
+    missing_percent: first_missing_percent(reader.chances),
   }
 
   check_kept_are_reached(map)
   map
+}
+
+// A map that never uses % is taken to mean that, and zero is the same either way.
+fn first_missing_percent(chances: [WrittenChance]) -> WrittenChance? {
+  if not chances.any(chance => chance.text.ends_with("%")) { return none }
+  chances.first_where(chance => not chance.text.ends_with("%") and not chance.value.is_zero())
 }
 
 pub data UnknownPlace { name: Text }
@@ -213,7 +223,8 @@ type Reader {
   trenches: List<Trench> = [],
   trench_by_name: Map<Text, Size> = Map(),
   rivals: List<Set<Size>> = [],
-  duct_names: Set<Text> = Set(),  // These include the trenches' names.
+  duct_names: Set<Text> = Set(),      // These include the trenches' names.
+  chances: List<WrittenChance> = [],  // The ducts' and the trenches', in the map's order.
   budget: Euros? = none,
 }
 
@@ -278,6 +289,7 @@ fn Reader.read_duct(edit self, line: Line) -> Duct {
 
   cut_chance = Chance.parse(chance)
     else fail line.mistake("'{chance}' isn't a chance from 0 to 1, such as 0.004 or 0.4%")
+  @chances.push(WrittenChance { line_number: line.number, text: chance, value: cut_chance })
   Duct { name, from, to, cut_chance }
 }
 
