@@ -585,6 +585,19 @@ test "a mistake in the map exits with 1, and prints no report" with scenarios {
   })
 }
 
+test "a control character is refused by its code point" with scenarios {
+  with_tool(() => {
+    expect run_command(
+      "-",
+      input: "keep hall gate\nduct drive hall gate 1% # from the \u{200e}survey\n",
+    ) == refused(1, "line 2: the line has a control character, U+200E")
+    expect run_command(
+      "-",
+      input: "keep hall gate\nduct drive hall gate 1%\n#\told\u{1b} route\u{202c}\n",
+    ) == refused(1, "line 3: the line has a control character, U+001B")
+  })
+}
+
 test "a kept place that no duct or trench reaches is refused at its keep line" with scenarios {
   east_site = """
     # The east site
