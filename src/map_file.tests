@@ -53,8 +53,26 @@ test "a mistake is refused with its line number" {
     == "'-1' isn't an amount in euros, such as 48000 or 48000.50"
   expect refusal("budget") == "expected: budget EUROS"
   expect refusal("budget 1") == "the budget is given twice"
-  expect refusal(each("place a\u{1b}[2J", "# old\rduct d3 vault Cúirt 0.01"))
-    == "the line has a control character"
+  expect refusal("place a\u{1b}[2J") == "the line has a control character, U+001B"
+  expect refusal("# old\rduct d3 vault Cúirt 0.01") == "the line has a control character, U+000D"
+}
+
+test "whichever character a comment is refused for is the one that's named" {
+  set_time_limit(120s)
+  for code in 0..=0x10ffff {
+    c = Char.of(u32(code)) else continue
+    if c == '\n' { continue }
+
+    // These are the controls, the direction marks, the separators, and stand-ins for stray bytes.
+    is_refused = code is 0..=0x08 | 0x0b..=0x1f | 0x7f..=0x9f
+      or code is 0x61c | 0x200e | 0x200f | 0x202a..=0x202e | 0x2066..=0x2069
+      or code is 0x2028 | 0x2029 | 0x10fe80..=0x10feff
+    first = if is_refused { code.hex(4).upper_ascii() } else { "0007" }
+    expect parse("#\t{c} \u{7}") fails Mistake {
+      line_number: 1,
+      message: "the line has a control character, U+{first}",
+    }
+  }
 }
 
 test "an either line may come before or after its trenches, and each stands alone" {
