@@ -44,6 +44,6 @@
 - An amount with a comma, a sign or more than two decimals is refused, so "48.000" is never read as 48 euros. So is one above 92 quadrillion euros.
 - A `#` that touches the word before it is refused, so `gate#2` is never read as `gate` and a comment.
 - Any kind of space separates words, including a no-break space. An invisible character, such as a zero-width space or joiner, is refused unless it's in a comment.
-- A line with a control character other than a tab is refused, even if it's in a comment.
+- Direction marks, Unicode's line and paragraph separators and U+10FE80 to U+10FEFF are reported as control characters, so they're refused even in a comment. On one line, that comes ahead of any other invisible character.
 - Only one mistake in a map is reported at a time. Keeping fewer than two places is the only one that has no line number, since no line is at fault.
 - A rounded figure has four significant digits, with a half rounded up.

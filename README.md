@@ -79,7 +79,7 @@ A set is *allowed* if its total cost is within the budget and it obeys the map's
 
 ## The map
 
-A map is UTF-8 text. Its lines may come in any order, and a `#` at the start of a line or after a space begins a comment. A name is one word, with no `#` in it.
+A map is UTF-8 text. Its lines may come in any order, and a `#` at the start of a line or after a space begins a comment. A name is one word, with no `#` in it. A control character other than a tab is refused even in a comment, and so is a direction mark, such as the U+200E that can come with pasted text. The message gives the code point of the line's first.
 
 | Line | Meaning |
 |-|-|

@@ -184,8 +184,8 @@ fn split_lines(text: Str) -> List<Line> {
     line = Line { number: index + 1, words: words_before_comment(content) }
 
     // Names are printed as they are, and a stray carriage return could hide a line in a comment.
-    if content.char_list().any(c => c != '\t' and c.is_unsafe_to_print()) {
-      fail line.mistake("the line has a control character")
+    if content.char_list().first_where(c => c != '\t' and c.is_unsafe_to_print()) is some(control) {
+      fail line.mistake("the line has a control character, {code_point(control)}")
     }
 
     for word in line.words { check_word(line, word) }
@@ -210,10 +210,12 @@ fn check_word(line: Line, word: Str) {
 
   for c in word.chars {
     if unicode.category(c) == :format or unicode.is_default_ignorable(c) {
-      fail line.mistake("the line has an invisible character, U+{Int(c).hex(4).upper_ascii()}")
+      fail line.mistake("the line has an invisible character, {code_point(c)}")
     }
   }
 }
+
+fn code_point(c: Char) -> Text { "U+{Int(c).hex(4).upper_ascii()}" }
 
 type Reader {
   places: List<Place> = [],
