@@ -1,7 +1,7 @@
 # Notes
 
 ## Open questions about the spec
-- Should `--keep` accept a place that no duct or trench reaches? The ticket lets a name come from any `place` line, but rule 7 gives no report for such a kept place. For now rule 7 wins, and the run is refused as the edited map would be: with exit code 1, and the line that declares the place.
+None.
 
 ## Rules that must always hold
 1. A combination of cuts counts as connected exactly when every place that I asked to keep can still reach the others. A cut duct carries nothing: all its fibers fail together.
@@ -10,7 +10,7 @@
 4. Every cut that's listed separates my places, no fewer ducts would, and none of that size is left out without saying so.
 5. The recommended trench is affordable, and no other affordable candidate improves the chance more.
 6. A mistake in my map is refused with its line number, and never read as some other map.
-7. A map in which no duct or trench reaches one of my kept places is refused, and never gets a report. That goes for a place that I name with `--keep` too.
+7. A map in which no duct or trench reaches one of my kept places is refused, and never gets a report. That goes for a place that I name with `--keep` too, which gets exit code 1 and the line that declares it.
 8. The plan is within my budget and never has two trenches from one `either` line, and no other allowed set gives a higher chance.
 9. Every chance shown for a set is that of my map with just those trenches dug.
 10. Without `--plan`, none of the plan's work is done, and `either` lines change neither the report nor the warning.
@@ -32,6 +32,8 @@
 - A trench that costs exactly the budget is affordable. With no budget, the trenches are ranked but none is recommended.
 - Of trenches that help equally, the cheaper comes first, and then the earlier in the map. They share a rank only if their improvements are exactly equal.
 - The counts and the smallest cuts are of today's ducts, without any trench. They ignore the chances, so a duct whose chance is 0 or 1 counts like any other.
+- A map needs no end marker, so one that's cut short is read as far as it goes.
+- Every smallest cut is listed, however many there are, unless I give `--max-cuts`.
 - The smallest cuts come in the order that the sweep finds them, with each one's ducts in the map's order.
 - A map whose kept places are already apart isn't a mistake, so long as each has a duct or a trench, of any cost and chance. Its chance is 0, and trenches may still join it up.
 - A kept place that nothing reaches is reported only if the map has no other mistake. Of several, the first in the map is named, with the line that declares it.

@@ -108,29 +108,39 @@ No map is refused for its size. But before the sweeps begin, a warning goes to s
 
 With `--plan`, the map with its largest allowed set dug is judged in the same way. (Of several with as many trenches, it's the earliest.) The warning also comes if there are 100,000 or more allowed sets of trenches, or if their number times the greatest 4^width × ducts² is 5 trillion or more. It's never more than one line.
 
-That's only a guess. It ignores how many places are kept, how long the chances are, how many trenches and smallest cuts there are, and how many sets the plan can rule out, and it takes the map to be at its widest throughout. So a quick map may get the warning, and a slow one may not. It follows memory better than time: the ring below gets none, though all these grids do. On four cores:
+That's only a guess. It ignores how many places are kept, how long the chances are, how many trenches and smallest cuts there are, and how many sets the plan can rule out, and it takes the map to be at its widest throughout. So a quick map may get the warning, and a slow one may not. It follows memory better than time: the ring below gets none, though all these plain grids do. Nor does it judge the sweeps by which the plan rules sets out, which may be wider.
+
+These times, on four cores, are examples and not limits. Another map of the same size may take several times as long, and longer chances take more time and memory.
 
 | Map | Ducts | Trenches | Time | Memory |
 |-|-:|-:|-:|-:|
-| 60 scattered places, 12 kept | 103 | 20 | 0.2 s | 23 MB |
-| 100 scattered places, 12 kept | 172 | 20 | 4 s | 230 MB |
-| 10 by 10 grid, 8 kept | 180 | 0 | 6 s | 1.4 GB |
-| 10 by 14 grid, 8 kept | 256 | 0 | 30 s | 5.1 GB |
-| 10 by 14 grid, 8 kept | 256 | 4 | 3 min | 6.7 GB |
-| 10 by 30 grid, 4 kept | 560 | 0 | 2 min | 6.4 GB |
-| 11 by 11 grid, 8 kept | 220 | 0 | 44 s | 6.7 GB |
-| 13 places, each joined to every other | 78 | 0 | 30 s | 1.5 GB |
-| A ring | 10,000 | 0 | 28 s | 200 MB |
+| 60 scattered places, 12 kept | 100 | 20 | under 0.1 s | 20 MB |
+| 100 scattered places, 12 kept | 172 | 20 | 0.2 s | 35 MB |
+| 6 by 14 street grid, two manholes a street, 9 kept | 444 | 1 | 0.7 s | 100 MB |
+| 10 by 10 grid, 8 kept | 180 | 0 | 2 s | 370 MB |
+| 10 by 14 grid, 8 kept | 256 | 0 | 10 s | 1.6 GB |
+| 10 by 14 grid, 8 kept | 256 | 4 | 26 s | 1.6 GB |
+| 10 by 30 grid, 4 kept | 560 | 0 | 1 min | 6.3 GB |
+| 11 by 11 grid, 8 kept | 220 | 0 | 12 s | 2.2 GB |
+| 13 places, each joined to every other | 78 | 0 | 22 s | 1.5 GB |
+| A ring | 10,000 | 0 | 12 s | 200 MB |
 
-The plan is exact for any number of trenches. Each set that it tries takes a sweep, but it rules most out in groups: if the ends of some trenches were all one place, and the chance still fell short of what their price already buys, no choice among them can win. That works best when ducts are seldom cut. At worst, every allowed set is tried. These are with `--plan`, 12 kept places, and a budget of the three dearest trenches:
+They're with `--max-cuts 0`, and chances of one or two significant digits.
+
+The plan is exact for any number of trenches. Each set that it tries takes a sweep, but it rules most out in groups: if some trenches were all dug, or their ends were all one place, and the chance were still no better than what their price already buys, no choice among them can win. That works best when ducts are seldom cut, and it soon disposes of trenches that can't help. At worst, every allowed set is tried, so each further trench can double the time. These examples are with `--plan`, 12 kept places unless it says otherwise, and a budget of the three dearest trenches:
 
 | Map | Ducts | Trenches | Allowed sets | Time | Memory |
 |-|-:|-:|-:|-:|-:|
-| 60 scattered places, like costs (20 maps) | 100 | 20 | 1,350 | up to 2 s | 30 MB |
-| One of those, with every chance at 50% | 100 | 20 | 1,350 | 8 s | 60 MB |
-| 60 scattered places, costs of €15,000 to €140,000 (20 maps) | 100 | 20 | tens of thousands | up to 22 s | 200 MB |
-| 60 scattered places, like costs | 100 | 100 | 166,750 | 4 s | 40 MB |
-| 100 scattered places, like costs | 172 | 20 | 1,350 | 75 s | 900 MB |
+| 60 scattered places, like costs (20 maps) | 100 | 20 | 1,350 | 0.04 to 0.5 s | 20 MB |
+| One of those, with every chance at 50% | 100 | 20 | 1,350 | 0.9 s | 20 MB |
+| 60 scattered places, costs of €15,000 to €140,000 (20 maps) | 100 | 20 | tens of thousands | 0.2 to 8 s | 80 MB |
+| One of those, keeping just a hall and a gate on one vault | 102 | 20 | 49,377 | under 0.1 s | 20 MB |
+| The same, with a trench from the hall across the site, so that the others matter | 102 | 21 | tens of thousands | 5 s | 50 MB |
+| 60 scattered places, costs of €5,000 to €200,000 (20 maps) | 100 | 20 | hundreds of thousands | 1 to 29 s | 200 MB |
+| The slowest of those (test/scattered.map), with every chance at 50% | 100 | 20 | 362,365 | 44 s | 200 MB |
+| Two of those, with five more trenches | 100 | 25 | millions | 21 s and 5 min | 1.7 GB |
+| 60 scattered places, like costs (3 maps) | 100 | 100 | 166,750 | 0.5 to 23 s | 20 MB |
+| 100 scattered places, like costs (6 maps) | 172 | 20 | 1,350 | 0.5 to 5 s | 80 MB |
 
 ## What's proved and what's tested
 
@@ -168,17 +178,18 @@ The proofs cover working out the answers. Reading the map and the options, and p
 - Refusing any other mistake, which mistake is reported, its message, line number and exit code, and that a sound map is accepted. The messages and exit codes of `--keep`'s refusals, and which comes first.
 - The rank numbers, the order of trenches that tie on both improvement and cost, and which of two equally good trenches is recommended.
 - Printing: that each section appears, the digits, the rounding, the names, which figure goes where, that digging nothing gets no row, and cutting the list short for `--max-cuts`.
-- That the order of the sweep keeps the boundary narrow, and the warning of a costly map.
+- That the order of the sweep keeps the boundary narrow, and that the plan rules out enough sets to be quick.
+- The warnings of a missing `%` and of a costly map.
 - That `either` lines and `--plan` leave the rest of the report as it is.
 
-The tests compare the whole report with a plain search of every combination, on small drawn maps with chances of up to 24 digits. On drawn maps of about 30 to 100 places with few kept, they check sampled verdicts and cuts by flooding the ducts, and the exact chance by reducing the map to a small one. A script checks known answers on grids of up to 180 ducts and a ring of 1,000, and that a 10 by 30 grid gets its warning before the long work.
+The tests compare the whole report with a plain search of every combination, on small drawn maps with chances of up to 24 digits. On drawn maps of about 30 to 100 places with few kept, they check sampled verdicts and cuts by flooding the ducts, and the exact chance by reducing the map to a small one. A script checks known answers on grids of up to 180 ducts and a ring of 1,000, that a street grid of 444 ducts stays quick with a trench, and that a 10 by 30 grid gets its warning before the long work.
 
-The plan is compared with a plain search of every set at every budget, on small drawn maps. A script checks that it takes under a minute on 60 places and 20 trenches, with like and unlike costs, and that forty affordable trenches get the warning at once.
+The plan is compared with a plain search of every set at every budget, on small drawn maps, some with thirty more trenches that can't help. A script times it on 60 places and 20 trenches, with like and unlike costs and for one tenant, and checks that forty affordable trenches get the warning at once. slow/plans.sh, which is run by hand with the built program's path in `PROGRAM`, checks that eight plans with widely varying costs each take under a minute.
 
 A run with `--keep` is compared with that of the map edited to keep those places, on small drawn maps, and in a script on 60 places with `--plan`.
 
 ## The code
 
-src/sweep.stet builds the decision diagram of src/diagram.stet, in the order that src/ordering.stet chooses. The modules counts, reliability and smallest_cuts read their answers from it, and trenches builds one for each proposal. src/plan.stet searches the allowed sets of src/trench_sets.stet, and rules some out by the ceilings of src/merging.stet. src/model.tests is the plain search that the tests compare with. NOTES.md has the rules, and the decisions made where the spec is silent.
+src/sweep.stet builds the decision diagram of src/diagram.stet, in the order that src/ordering.stet chooses with the help of src/skeleton.stet. The modules counts, reliability and smallest_cuts read their answers from it, and trenches builds one for each proposal. src/plan.stet searches the allowed sets of src/trench_sets.stet, and rules some out by src/ceilings.stet, which builds on the modules merging and dead_ends. src/model.tests is the plain search that the tests compare with. NOTES.md has the rules, and the decisions made where the spec is silent.
 
 To review what's proved, start with src/connectivity.stet, which defines routes, counts and the chance without any sweep, and then read the claims on `main`, `print_report` and `plan_sections` in src/main.stet. The lemmas are in src/proofs/.
