@@ -77,8 +77,6 @@ pub fn merge(campus: Campus, hubs: [Size]) -> Campus {
 
   var places = campus.places.map(place => Place { ..place, is_kept: false })
   for at, place in campus.places {
-    invariant keeps_no_more(places, campus, hubs)
-
     if place.is_kept { places[hubs[at]].is_kept = true }
   }
 

@@ -153,6 +153,7 @@ fn search(
     findings = parallel.map(batch, lead => explore(campus, offer, buys, lead, manner))
     proof batch_loses_nothing(campus, offer, buys, before, pending, batch, findings)
     for done, found in findings {
+      // Each finding keeps the buys in order, and adds only sound branches with true ceilings.
       invariant is_ladder(campus, offer, buys)
         and every lead in pending { is_sound_lead(campus, offer, lead) }
       invariant loses_nothing(campus, offer, buys, pending, findings[done..])

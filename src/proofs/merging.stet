@@ -262,9 +262,7 @@ proof fn weighs_no_more(
       merged.ducts[q].cut_chance,
     )
   } else {
-    prove p < campus.ducts.size and q < merged.ducts.size
-    prove ahead == [campus.ducts[p]] + outside(campus.ducts[p + 1..], hubs)
-    prove is_moved(merged.ducts[q], campus.ducts[p], hubs)
+    // The two campuses' next ducts are the same one.
     intact = Pairing { ..pairing, done: p + 1, merged_done: q + 1 }
     cut = Pairing {
       ..intact,

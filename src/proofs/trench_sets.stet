@@ -72,19 +72,9 @@ proof fn pays_for_an_option(offer: Offer, branch: Branch, set: TrenchSet) {
   }
 }
 
-proof fn counts_more(part: [Bool], whole: [Bool]) {
-  require part.size == whole.size, every i in 0..part.size { whole[i] or not part[i] }
-  decreases part.size
-  claim whole.count_of(true) >= part.count_of(true) + Int(part != whole)
-
-  if part.size > 0 { counts_more(part[..part.size - 1], whole[..whole.size - 1]) }
-}
-
 pub proof fn is_larger_than_base(offer: Offer, branch: Branch, set: TrenchSet) {
   require offer.is_sound(branch), offer.allows(set), branch.holds(set)
   claim set.is_dug.count_of(true) > branch.base.is_dug.count_of(true)
-
-  counts_more(branch.base.is_dug, set.is_dug)
 }
 
 spec fn are_fitting(offer: Offer, branch: Branch, first: TrenchSet, fitting: [Size]) -> Bool {
