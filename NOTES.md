@@ -13,9 +13,9 @@ None.
 7. A map in which no duct or trench reaches one of my kept places is refused, and never gets a report. That goes for a place that I name with `--keep` too, which gets exit code 1 and the line that declares it.
 8. The plan is within my budget and never has two trenches from one `either` line, and no other allowed set gives a higher chance.
 9. Every chance shown for a set is that of my map with just those trenches dug.
-10. Without `--plan`, none of the plan's work is done, and `either` lines change neither the report nor the warning.
+10. Without `--plan`, none of the plan's work is done, and `either` lines change neither the report nor the warning of a costly map.
 11. With `--keep`, every chance, count, cut, recommendation and plan is for just the places that I named.
-12. Without `--keep`, the report and the warning are for the places on the map's `keep` lines.
+12. Without `--keep`, the report and the warning of a costly map are for the places on the map's `keep` lines.
 13. A map that mixes `%` with a nonzero chance that lacks it never gets a report without a warning of that, and no other map gets that warning.
 
 ## Other rules

@@ -136,7 +136,7 @@ The plan is exact for any number of trenches. Each set that it tries takes a swe
 | 60 scattered places, costs of €15,000 to €140,000 (20 maps) | 100 | 20 | tens of thousands | 0.2 to 8 s | 80 MB |
 | One of those, keeping just a hall and a gate on one vault | 102 | 20 | 49,377 | under 0.1 s | 20 MB |
 | The same, with a trench from the hall across the site, so that the others matter | 102 | 21 | tens of thousands | 5 s | 50 MB |
-| 60 scattered places, costs of €5,000 to €200,000 (20 maps) | 100 | 20 | hundreds of thousands | 1 to 29 s | 200 MB |
+| 60 scattered places, costs of €5,000 to €200,000 (20 maps) | 100 | 20 | 63,000 to 750,000 | 1 to 29 s | 200 MB |
 | The slowest of those (test/scattered.map), with every chance at 50% | 100 | 20 | 362,365 | 44 s | 200 MB |
 | Two of those, with five more trenches | 100 | 25 | millions | 21 s and 5 min | 1.7 GB |
 | 60 scattered places, like costs (3 maps) | 100 | 100 | 166,750 | 0.5 to 23 s | 20 MB |
