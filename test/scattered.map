@@ -1,4 +1,8 @@
-# Sixty scattered places, with trenches whose costs vary widely. REVIEWS.md has the script that drew it.
+# Sixty places, drawn at random in a square, of which the first 12 are kept. Each got a duct to the
+# nearest earlier place, and then the closest pairs were joined until there were 100 ducts. Each of
+# the 20 trenches joins two random places, and costs 5 * 40^x thousand euros for a random x from 0
+# to 1, so the costs vary widely. The chances were drawn from 0.1% to 4%. The budget is the price of
+# the three dearest trenches.
 keep p0 p1 p2 p3 p4 p5 p6 p7 p8 p9 p10 p11
 place p12 p13 p14 p15 p16 p17 p18 p19 p20 p21 p22 p23 p24 p25 p26 p27 p28 p29 p30 p31 p32 p33 p34 p35 p36 p37 p38 p39 p40 p41 p42 p43 p44 p45 p46 p47 p48 p49 p50 p51 p52 p53 p54 p55 p56 p57 p58 p59
 duct d0 p0 p1 3.7%
