@@ -3,9 +3,7 @@
 # answers that are known from elsewhere.
 set -eu
 
-expect_line() {
-  grep -qE -- "$2" "$1" || { echo "no line of $1 matches '$2'"; exit 1; }
-}
+. "$(dirname "$0")/helpers.sh"
 
 # Prints a grid of $1 rows and $2 columns. The places that match $3 are kept. The ducts down the
 # first and last columns are cut with a chance of $4, and the rest half of the time.
@@ -50,14 +48,7 @@ test ! -s err
 
 # A 10 by 30 grid would take minutes, so its warning has to come first. The run is then stopped.
 grid 10 30 '^[09]/(0|29)$' 0.5 > long.map
-"$PROGRAM" long.map > out 2> err &
-running=$!
-for _ in $(seq 100); do
-  if [ -s err ]; then break; fi
-  sleep 0.1
-done
-kill "$running"
-wait "$running" || true
+stop_at_warning 10 long.map
 expect_line err '^fibercuts: the sweep has to track 10 boundary points'
 
 # Any two ducts separate a ring of 1,000 halls, and all 499,500 pairs are listed.
@@ -86,4 +77,6 @@ awk '
   }' > streets.map
 timeout 30 "$PROGRAM" streets.map --max-cuts 0 > out
 expect_line out '^ +1 +link .* yes +9\.995e-8 +9\.212e-4$'
-test "$(cksum < out)" = '199897212 236973'
+
+# This is the report from before tours were refined, when the trench made the sweep far wider.
+expect_checksum out '199897212 236973'

@@ -2,9 +2,7 @@
 # Runs the built program, $PROGRAM, with --plan on maps of the size that planners have.
 set -eu
 
-expect_line() {
-  grep -qE -- "$2" "$1" || { echo "no line of $1 matches '$2'"; exit 1; }
-}
+. "$(dirname "$0")/helpers.sh"
 
 # Prints a campus of 60 scattered places, 12 of them kept, and 100 short ducts. Its $1 trenches join
 # any two places, and cost from $2 to $3 thousand euros. Every awk draws the same numbers.
@@ -72,7 +70,10 @@ check_plan 't2 t3 t9 t14 t17'
 scattered="$(dirname "$0")/scattered.map"
 timeout 120 "$PROGRAM" "$scattered" --plan > out 2> err
 expect_line out '^Plan within .*: t0 t1 t2 t5 t6 t8 t9 t10 t13 t14 t16, for €524,000\.00$'
-test "$(cksum < out)" = '60813673 21429'
+
+# This is the report from before the search had tight ceilings. It lists the smallest cuts, so it
+# also depends on the order of the sweep.
+expect_checksum out '60813673 21429'
 
 # A tenant's hall and gate hang off one vault, so only a trench between them helps.
 {
@@ -87,23 +88,16 @@ check_tenant() {
   expect_line out "^Plan within .*: $1"
 }
 
+# These two are the reports from before the search could rule out trenches in dead ends.
 check_tenant 'none, since no affordable set'
-test "$(cksum < out)" = '3999570441 15371'
+expect_checksum out '3999570441 15371'
 echo 'trench direct hall gate 2% 30000' >> site.map
 check_tenant 'direct, for'
-test "$(cksum < out)" = '1114810868 15720'
+expect_checksum out '1114810868 15720'
 
 # Checks that site.map gets one line of warning, which matches $1, within 5 s. The run is then stopped.
 check_warning() {
-  rm -f err
-  "$PROGRAM" site.map --plan --budget 10000000 > out 2> err &
-  running=$!
-  for _ in $(seq 50); do
-    if [ -s err ]; then break; fi
-    sleep 0.1
-  done
-  kill "$running" || true
-  wait "$running" || true
+  stop_at_warning 5 site.map --plan --budget 10000000 || true  # The run may have ended already.
   expect_line err "$1"
   test "$(wc -l < err)" -eq 1
 }
