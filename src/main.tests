@@ -281,12 +281,7 @@ const islands = """
   """
 
 test "a densely meshed map gets a warning as well as its report" with scenarios {
-  var input = copy islands
-  for a in 0..12 {
-    input.add("keep p{a}\n")
-    for b in 0..a { input.add("duct d{a}-{b} p{a} p{b} 1%\n") }
-  }
-
+  input = "{islands}{dense_map(12, 66)}"
   with_tool(() => {
     result = run_command("-", input: input)
     expect result.exit_code == 0 and result.stdout.contains("Smallest separating cuts")
@@ -296,14 +291,7 @@ test "a densely meshed map gets a warning as well as its report" with scenarios 
 
 test "a trench that widens the boundary to 11 points gets the warning too" with scenarios {
   // Twelve places are each joined to every other, but for one pair.
-  var input = copy islands
-  for a in 0..12 {
-    input.add("keep p{a}\n")
-    for b in 0..a {
-      if a > 1 { input.add("duct d{a}-{b} p{a} p{b} 1%\n") }
-    }
-  }
-
+  input = "{islands}{dense_map(12, 66)}".replace("duct d1-0 p1 p0 1%\n", "")
   with_tool(() => {
     expect run_command("-", input: input).stderr == ""
     expect run_command("-", input: "{input}trench last-pair p0 p1 1% 500").stderr
@@ -386,10 +374,7 @@ fn dense_map(places: Int, duct_count: Int) -> Text {
 test "the warning begins where 4^width times the ducts squared reaches 20 billion" with scenarios {
   set_time_limit(120s)
   (width, fewest_ducts) = each((10, 139), (9, 277), (8, 553))
-
-  // These places are swept first, which settles the answer with no need of a trench.
-  apart = "keep island rock\nduct causeway island rock 1%\n"
-  one_short = "{apart}{dense_map(width + 1, fewest_ducts - 2)}"
+  one_short = "{cut_off}{dense_map(width + 1, fewest_ducts - 2)}"
   one_more = each("duct last p0 p1 1%", "trench last p0 p1 1% 500")
   with_tool(() => {
     expect run_command("-", input: one_short).stderr == ""
@@ -415,7 +400,8 @@ fn twin_trenches(count: Int) -> Text {
   List.filled_by(count, i => "trench twin{i} p0 p1 1% 1\n").join("")
 }
 
-// Nothing can join these two to the rest, so each sweep is settled at once.
+// Nothing can join these two to the rest. They're swept first, which settles each sweep at once,
+// with no need of a trench.
 const cut_off = "keep island rock\nduct causeway island rock 1%\n"
 
 test "the sample map gets no warning for its plan, at any budget" with scenarios {
@@ -997,21 +983,11 @@ test "a reader that goes away ends the tool with 141" with scenarios {
 // The rest of this file compares the whole report with the model's. No proof covers reading a map,
 // the last tie-breaks, or printing.
 
-// Some trenches repeat an earlier one, and there are few costs, so ties are common.
 fn random_map(edit rng: random.Rng) -> MapFile {
   var campus = model.with_mixed_chances(edit rng, model.random_campus(edit rng))
   campus.ducts.truncate(7)
-  var proposed = List<Trench>()
-  for i in 0..rng.between(1, 6) {
-    var duct = model.random_duct(edit rng, "t{i}", campus.places.size)
-    duct.cut_chance = model.random_chance(edit rng)
-    if rng.below(3) == 0 and rng.choice(proposed) is some(earlier) {
-      duct = Duct { ..earlier.duct, name: "t{i}" }
-    }
-
-    proposed.push(Trench { duct, cost: Euros.units(rng.below(4) * 50) })
-  }
-
+  count = rng.between(1, 6)
+  proposed = model.random_trenches(edit rng, campus.places.size, count, has_mixed_chances: true)
   MapFile { campus, trenches: proposed, budget: Euros.units(rng.below(4) * 50) }
 }
 

@@ -154,10 +154,16 @@ pub fn decimal_text(units: Nat, places: Int) -> Text {
 }
 
 // Some trenches repeat an earlier one, and there are few costs, so ties are common.
-pub fn random_offer(edit rng: random.Rng, place_count: Size, most_trenches: Int) -> Offer {
-  var trenches = List<Trench>(), rivals = List<Set<Size>>()
-  for i in 0..rng.between(0, most_trenches) {
+pub fn random_trenches(
+  edit rng: random.Rng,
+  place_count: Size,
+  count: Int,
+  has_mixed_chances: Bool = false,
+) -> List<Trench> {
+  var trenches = List<Trench>()
+  for i in 0..count {
     var duct = random_duct(edit rng, "t{i}", place_count)
+    if has_mixed_chances { duct.cut_chance = random_chance(edit rng) }
     if rng.below(3) == 0 and rng.choice(trenches) is some(earlier) {
       duct = Duct { ..earlier.duct, name: "t{i}" }
     }
@@ -165,6 +171,13 @@ pub fn random_offer(edit rng: random.Rng, place_count: Size, most_trenches: Int)
     trenches.push(Trench { duct, cost: Euros.units(rng.below(4) * 50) })
   }
 
+  trenches
+}
+
+pub fn random_offer(edit rng: random.Rng, place_count: Size, most_trenches: Int) -> Offer {
+  count = rng.between(0, most_trenches)
+  trenches = random_trenches(edit rng, place_count, count)
+  var rivals = List<Set<Size>>()
   positions = List.filled_by(trenches.size, i => Size(i))
   while trenches.size > 2 and rng.below(2) == 0 {
     rivals.push(Set.of(rng.sample(positions, Size(rng.between(2, 3)))))
@@ -216,4 +229,18 @@ pub fn plans_by(campus: Campus, offer: Offer, chance_of: fn(Campus) -> Chance) -
   }
 
   found
+}
+
+// Renumbers the places and reorders the ducts, so that the file's order is no help.
+pub fn scrambled(take campus: Campus, seed: u64) -> Campus {
+  var rng = random.new(seed), numbers = List.filled_by(campus.places.size, i => Size(i))
+  rng.shuffle(edit numbers)
+  places = copy campus.places
+  for old_number, number in numbers { campus.places[number] = places[old_number] }
+  for edit duct in campus.ducts {
+    (duct.from, duct.to) = (numbers[duct.from], numbers[duct.to])
+  }
+
+  rng.shuffle(edit campus.ducts)
+  campus
 }

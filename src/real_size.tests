@@ -11,20 +11,6 @@ import ./reliability
 import ./smallest_cuts
 import ./sweep
 
-// Renumbers the places and reorders the ducts, so that the file's order is no help.
-fn scrambled(edit rng: random.Rng, take campus: Campus) -> Campus {
-  var numbers = List.filled_by(campus.places.size, i => Size(i))
-  rng.shuffle(edit numbers)
-  places = copy campus.places
-  for old_number, number in numbers { campus.places[number] = places[old_number] }
-  for edit duct in campus.ducts {
-    (duct.from, duct.to) = (numbers[duct.from], numbers[duct.to])
-  }
-
-  rng.shuffle(edit campus.ducts)
-  campus
-}
-
 // A grid of streets with some ducts missing and some diagonals added, and 2 to 6 kept places.
 fn random_mesh(edit rng: random.Rng) -> Campus {
   columns = Size(rng.between(3, 5))
@@ -43,7 +29,7 @@ fn random_mesh(edit rng: random.Rng) -> Campus {
 
   kept = rng.sample(List.filled_by(campus.places.size, i => i), Size(rng.between(2, 6)))
   for number, edit place in campus.places { place.is_kept = kept.has(number) }
-  scrambled(edit rng, campus)
+  model.scrambled(campus, rng.next())
 }
 
 fn says_connected(diagram: Diagram, is_lost: [Bool]) -> Bool {
@@ -149,6 +135,6 @@ test "a large map has the chance of the small one that it reduces to" (seed: u64
     duct.cut_chance = add_network(edit rng, edit large, duct.from, duct.to, size)
   }
 
-  diagram = sweep.diagram_of(scrambled(edit rng, large))
+  diagram = sweep.diagram_of(model.scrambled(large, rng.next()))
   expect reliability.connection_chance(diagram) == model.connection_chance(small)
 }
