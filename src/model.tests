@@ -6,32 +6,7 @@ import ./campus { Campus, Duct, Euros, Place, Trench }
 import ./chance { Chance }
 import ./trench_sets { Offer }
 
-// `cuts` has a bit for each duct, which is set if it's cut.
-pub fn is_cut(cuts: Int, duct: Int) -> Bool { (cuts >> duct) & 1 == 1 }
-
-pub fn cut_ducts(campus: Campus, cuts: Int) -> List<Size> {
-  file_order(campus).filter(duct => is_cut(cuts, duct))
-}
-
-pub fn stays_connected(campus: Campus, cuts: Int) -> Bool {
-  survives(campus, List.filled_by(campus.ducts.size, duct => is_cut(cuts, duct)))
-}
-
-// Floods the intact ducts from one kept place, and looks whether that reached the others.
-pub fn survives(campus: Campus, is_lost: [Bool]) -> Bool {
-  var is_reached = List.filled(campus.places.size, false), is_spreading = true
-  is_reached[campus.places.find_where(place => place.is_kept) else panic("one is kept")] = true
-  while is_spreading {
-    is_spreading = false
-    for index, duct in campus.ducts {
-      if not is_lost[index] and is_reached[duct.from] != is_reached[duct.to] {
-        (is_reached[duct.from], is_reached[duct.to], is_spreading) = (true, true, true)
-      }
-    }
-  }
-
-  every i in 0..campus.places.size { is_reached[i] or not campus.places[i].is_kept }
-}
+// Building campuses
 
 pub fn tenths(count: Int) -> Chance {
   Chance.of(Nat.from_u64(u64(count)), 1) else panic("there are at most ten tenths")
@@ -46,6 +21,21 @@ pub fn campus_of(is_kept: [Bool], ends: [(Size, Size)]) -> Campus {
 
   Campus { places, ducts }
 }
+
+// A grid in which every place is kept. Place `row * columns + column` is joined to those beside it.
+pub fn grid(rows: Size, columns: Size) -> Campus {
+  var ends = List<(Size, Size)>()
+  for place in 0..rows * columns {
+    if (place + 1) % columns != 0 { ends.push((place, place + 1)) }
+    if place >= columns { ends.push((place - columns, place)) }
+  }
+
+  campus_of(List.filled(rows * columns, true), ends)
+}
+
+pub fn file_order(campus: Campus) -> List<Size> { List.filled_by(campus.ducts.size, i => Size(i)) }
+
+// Drawing campuses and trenches
 
 // Up to 7 places and 10 ducts. It may have parallel ducts, islands, and chances of 0 and 1.
 pub fn random_campus(edit rng: random.Rng) -> Campus {
@@ -67,37 +57,6 @@ pub fn random_duct(edit rng: random.Rng, name: Str, place_count: Size) -> Duct {
   Duct { name, from, to, cut_chance: tenths(rng.below(11)) }
 }
 
-pub fn file_order(campus: Campus) -> List<Size> { List.filled_by(campus.ducts.size, i => Size(i)) }
-
-// A grid in which every place is kept. Place `row * columns + column` is joined to those beside it.
-pub fn grid(rows: Size, columns: Size) -> Campus {
-  var ends = List<(Size, Size)>()
-  for place in 0..rows * columns {
-    if (place + 1) % columns != 0 { ends.push((place, place + 1)) }
-    if place >= columns { ends.push((place - columns, place)) }
-  }
-
-  campus_of(List.filled(rows * columns, true), ends)
-}
-
-// Adds up the chances of the connected combinations, in units of 10^-ducts. Every duct's chance has
-// to be in tenths.
-pub fn connected_units(campus: Campus) -> Int {
-  var total = 0
-  for cuts in 0..1 << campus.ducts.size {
-    if not stays_connected(campus, cuts) { continue }
-    var product = 1
-    for index, duct in campus.ducts {
-      cut = Int(duct.cut_chance.units.to_u64() else panic("it's at most ten"))
-      product *= if is_cut(cuts, index) { cut } else { 10 - cut }
-    }
-
-    total += product
-  }
-
-  total
-}
-
 // A chance of up to 24 decimal places, which may be 0, 1 or very near either.
 pub fn random_chance(edit rng: random.Rng) -> Chance {
   places = rng.below(if rng.below(3) == 0 { 25 } else { 5 })
@@ -115,42 +74,18 @@ pub fn with_mixed_chances(edit rng: random.Rng, take campus: Campus) -> Campus {
   campus
 }
 
-// 1 - units / 10^places, in the same units.
-pub fn opposite(units: Nat, places: Size) -> Nat {
-  Nat.from_u64(10).pow(places).checked_sub(units) else panic("it's at most 1")
-}
-
-// Adds up the chances of the connected combinations, whatever their lengths.
-pub fn connection_chance(campus: Campus) -> Chance {
-  cut = campus.ducts.map(duct => duct.cut_chance.units)
-  intact = campus.ducts.map(duct => opposite(duct.cut_chance.units, duct.cut_chance.places))
-  var total = Nat.zero()
-  for cuts in 0..1 << campus.ducts.size {
-    if not stays_connected(campus, cuts) { continue }
-    var product = Nat.from_u64(1)
-    for index in 0..campus.ducts.size {
-      product = product.mul(if is_cut(cuts, index) { cut[index] } else { intact[index] })
-    }
-
-    total = total.add(product)
+// Renumbers the places and reorders the ducts, so that the file's order is no help.
+pub fn scrambled(take campus: Campus, seed: u64) -> Campus {
+  var rng = random.new(seed), numbers = List.filled_by(campus.places.size, i => Size(i))
+  rng.shuffle(edit numbers)
+  places = copy campus.places
+  for old_number, number in numbers { campus.places[number] = places[old_number] }
+  for edit duct in campus.ducts {
+    (duct.from, duct.to) = (numbers[duct.from], numbers[duct.to])
   }
 
-  Chance.of(total, campus.ducts.sum(duct => duct.cut_chance.places)) else panic("it's at most 1")
-}
-
-// Writes units / 10^places a digit at a time, with no trailing zeros.
-pub fn decimal_text(units: Nat, places: Int) -> Text {
-  var rest = copy units, fraction = ""
-  for _ in 0..places {
-    division = rest.div_rem(Nat.from_u64(10)) else panic("ten isn't zero")
-    if not (fraction.is_empty() and division.remainder.is_zero()) {
-      fraction = "{division.remainder}{fraction}"
-    }
-
-    rest = division.quotient
-  }
-
-  if fraction.is_empty() { "{rest}" } else { "{rest}.{fraction}" }
+  rng.shuffle(edit campus.ducts)
+  campus
 }
 
 // Some trenches repeat an earlier one, and there are few costs, so ties are common.
@@ -185,6 +120,93 @@ pub fn random_offer(edit rng: random.Rng, place_count: Size, most_trenches: Int)
 
   Offer { trenches, rivals, budget: Euros.units(rng.below(10) * 50) }
 }
+
+// The model of cuts and chances
+
+// `cuts` has a bit for each duct, which is set if it's cut.
+pub fn is_cut(cuts: Int, duct: Int) -> Bool { (cuts >> duct) & 1 == 1 }
+
+pub fn cut_ducts(campus: Campus, cuts: Int) -> List<Size> {
+  file_order(campus).filter(duct => is_cut(cuts, duct))
+}
+
+pub fn stays_connected(campus: Campus, cuts: Int) -> Bool {
+  survives(campus, List.filled_by(campus.ducts.size, duct => is_cut(cuts, duct)))
+}
+
+// Floods the intact ducts from one kept place, and looks whether that reached the others.
+pub fn survives(campus: Campus, is_lost: [Bool]) -> Bool {
+  var is_reached = List.filled(campus.places.size, false), is_spreading = true
+  is_reached[campus.places.find_where(place => place.is_kept) else panic("one is kept")] = true
+  while is_spreading {
+    is_spreading = false
+    for index, duct in campus.ducts {
+      if not is_lost[index] and is_reached[duct.from] != is_reached[duct.to] {
+        (is_reached[duct.from], is_reached[duct.to], is_spreading) = (true, true, true)
+      }
+    }
+  }
+
+  every i in 0..campus.places.size { is_reached[i] or not campus.places[i].is_kept }
+}
+
+// Adds up the chances of the connected combinations, in units of 10^-ducts. Every duct's chance has
+// to be in tenths.
+pub fn connected_units(campus: Campus) -> Int {
+  var total = 0
+  for cuts in 0..1 << campus.ducts.size {
+    if not stays_connected(campus, cuts) { continue }
+    var product = 1
+    for index, duct in campus.ducts {
+      cut = Int(duct.cut_chance.units.to_u64() else panic("it's at most ten"))
+      product *= if is_cut(cuts, index) { cut } else { 10 - cut }
+    }
+
+    total += product
+  }
+
+  total
+}
+
+// Adds up the chances of the connected combinations, whatever their lengths.
+pub fn connection_chance(campus: Campus) -> Chance {
+  cut = campus.ducts.map(duct => duct.cut_chance.units)
+  intact = campus.ducts.map(duct => opposite(duct.cut_chance.units, duct.cut_chance.places))
+  var total = Nat.zero()
+  for cuts in 0..1 << campus.ducts.size {
+    if not stays_connected(campus, cuts) { continue }
+    var product = Nat.from_u64(1)
+    for index in 0..campus.ducts.size {
+      product = product.mul(if is_cut(cuts, index) { cut[index] } else { intact[index] })
+    }
+
+    total = total.add(product)
+  }
+
+  Chance.of(total, campus.ducts.sum(duct => duct.cut_chance.places)) else panic("it's at most 1")
+}
+
+// 1 - units / 10^places, in the same units.
+pub fn opposite(units: Nat, places: Size) -> Nat {
+  Nat.from_u64(10).pow(places).checked_sub(units) else panic("it's at most 1")
+}
+
+// Writes units / 10^places a digit at a time, with no trailing zeros.
+pub fn decimal_text(units: Nat, places: Int) -> Text {
+  var rest = copy units, fraction = ""
+  for _ in 0..places {
+    division = rest.div_rem(Nat.from_u64(10)) else panic("ten isn't zero")
+    if not (fraction.is_empty() and division.remainder.is_zero()) {
+      fraction = "{division.remainder}{fraction}"
+    }
+
+    rest = division.quotient
+  }
+
+  if fraction.is_empty() { "{rest}" } else { "{rest}.{fraction}" }
+}
+
+// The model of the plan
 
 pub fn total_cost(offer: Offer, set: [Size]) -> Euros {
   Euros.units(set.sum(trench => offer.trenches[trench].cost.units))
@@ -229,18 +251,4 @@ pub fn plans_by(campus: Campus, offer: Offer, chance_of: fn(Campus) -> Chance) -
   }
 
   found
-}
-
-// Renumbers the places and reorders the ducts, so that the file's order is no help.
-pub fn scrambled(take campus: Campus, seed: u64) -> Campus {
-  var rng = random.new(seed), numbers = List.filled_by(campus.places.size, i => Size(i))
-  rng.shuffle(edit numbers)
-  places = copy campus.places
-  for old_number, number in numbers { campus.places[number] = places[old_number] }
-  for edit duct in campus.ducts {
-    (duct.from, duct.to) = (numbers[duct.from], numbers[duct.to])
-  }
-
-  rng.shuffle(edit campus.ducts)
-  campus
 }
