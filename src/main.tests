@@ -4,12 +4,16 @@ import random
 import server/scenarios { CommandResult, run_command, start_command }
 import ./campus { Campus, Duct, Trench }
 import ./chance { Chance }
-import ./costly { width_warning }
-import ./maps { chain, dense_map, islands, proposals, sample }
+import ./maps { chain, proposals, sample }
+import ./missing_percent { expected_percent_warning }
 import ./model
 
 pub fn with_tool(scene: fn()) {
   scenarios.run(main, autostart: false, files: [("chain", chain)], scene)
+}
+
+pub fn refused(exit_code: u8, message: Str) -> CommandResult {
+  CommandResult { exit_code, stderr: "fibercuts: {message}\n" }
 }
 
 test "the whole report, from a file or from standard input" with scenarios {
@@ -250,273 +254,6 @@ test "free trenches may join up a map, even on a budget of nothing" with scenari
          Cost  Separated  Trenches
         €0.00  0          in out
       """
-  })
-}
-
-fn percent_warning(line: Int, chance: Str, percentage: Str) -> Text {
-  "fibercuts: line {line}: the chance {chance} has no %, so it's read as {percentage}%\n"
-}
-
-test "a forgotten % gets a warning, and the report of the map as it's read" with scenarios {
-  text = sample.utf8() else panic("the sample is text")
-  with_tool(() => {
-    result = run_command("-", input: text.replace("0.2%", "0.2"))
-    expect result.stdout.contains("Recommended within €75,000.00: north-spur")
-    expect result == CommandResult {
-      stdout: run_command("-", input: text.replace("0.2%", "20%")).stdout,
-      stderr: percent_warning(20, "0.2", "20"),
-    }
-  })
-}
-
-test "the first chance that lacks its % is given as written, unless it's zero" with scenarios {
-  input = """
-    keep hall gate
-    place vault
-    duct tunnel hall vault 0.0
-    trench spur hall gate 0.0040 9000
-    duct fence gate vault 1
-    duct drive gate vault 2%
-    budget 9000
-    """
-  with_tool(() => {
-    expect run_command("-", input: input).stderr == percent_warning(4, "0.0040", "0.4")
-    expect run_command(
-      "-",
-      input: "keep hall gate\nduct drive hall gate 1\ntrench spur hall gate 2% 9000",
-    ).stderr == percent_warning(2, "1", "100")
-  })
-}
-
-// The warning that a map's text should get, worked out from its characters alone.
-fn expected_percent_warning(input: Str) -> Text {
-  var has_percentage = false, warnings = List<Text>()
-  for index, line in input.lines() {
-    ["duct" | "trench", _, _, _, chance, ..] = line.words().list() else continue
-    if chance.has('%') {
-      has_percentage = true
-    } else if chance.bytes.any(digit => digit is '1'..='9') {
-      (whole, after_point) = chance.cut('.')
-      fraction = "{after_point else ""}000"
-      percent = "{whole}{fraction[..2]}".to_int() else panic("these are digits")
-      warnings.push(
-        percent_warning(index + 1, chance, "{percent}.{fraction[2..]}".without_trailing_zeros())
-      )
-    }
-  }
-
-  if has_percentage { warnings.first() else "" } else { "" }
-}
-
-test "a drawn map gets the warning exactly if it mixes the two forms" (seed: u64) with scenarios {
-  set_time_limit(120s)
-  var rng = random.new(seed)
-  var lines: List<Text> = [
-    "keep a 5%",
-    "duct d a 5% 0",
-    "",
-    "# duct old a 5% 0.5",
-    "# duct old a 5% 1%",
-  ]
-  for i in 0..rng.below(5) {
-    digits = rng.below(1000)
-    numbers: List<Text> = ["0", "0.00", "1", "1.0", "0.{digits}", "00.0{digits}0"]
-    chance = "{numbers[rng.below(numbers.size)]}{"%".repeat(rng.below(2))}"
-    lines.push(
-      if rng.below(2) == 0 { "duct {i}% a 5% {chance} # 2%" } else { "trench {i}% a 5% {chance} 1" }
-    )
-  }
-
-  rng.shuffle(edit lines)
-  input = lines.join("\n")
-  options = ["--plan", "--budget 1", "--keep a --keep 5%"].filter(_ => rng.below(2) == 0).join(" ")
-  with_tool(() => {
-    result = run_command("- {options}", input: input)
-    expect result.exit_code == 0 and result.stderr == expected_percent_warning(input)
-  })
-}
-
-test "the warning has every digit of a long chance" with scenarios {
-  digits = "123".repeat(1000)
-  with_tool(() => {
-    expect run_command("-", input: "{chain}duct long hall gate 0.05{digits}").stderr
-      == percent_warning(5, "0.05{digits}", "5.{digits}")
-  })
-}
-
-test "a costly map's warning comes after that of a forgotten %" with scenarios {
-  with_tool(() => {
-    expect run_command("-", input: "{islands}duct bare p0 p1 0.5\n{dense_map(12, 66)}").stderr
-      == percent_warning(5, "0.5", "50") + width_warning(11)
-  })
-}
-
-test "a run that's refused gets no warning of a forgotten %" with scenarios {
-  (options, last_line) = each(
-    ("", "dcut"),
-    ("", "keep barn"),
-    ("--keep hall", ""),
-    ("--keep hall --keep barn", ""),
-    ("--keep hall --keep barn", "place barn"),
-  )
-  with_tool(() => {
-    result = run_command("- {options}", input: "{chain}duct d hall gate 0.2\n{last_line}")
-    expect result.exit_code != 0
-    expect result == run_command("- {options}", input: "{chain}duct d hall gate 0.2%\n{last_line}")
-  })
-}
-
-fn refused(exit_code: u8, message: Str) -> CommandResult {
-  CommandResult { exit_code, stderr: "fibercuts: {message}\n" }
-}
-
-test "a mistake in the map exits with 1, and prints no report" with scenarios {
-  with_tool(() => {
-    expect run_command("-", input: "{chain}keep gate")
-      == refused(1, "line 5: the place 'gate' is declared twice")
-    expect run_command("-") == refused(1, "the map has to keep at least two places")
-    expect run_command("-", input: [0xff]) == refused(1, "line 1: the map isn't UTF-8")
-  })
-}
-
-test "a control character is refused by its code point" with scenarios {
-  with_tool(() => {
-    expect run_command(
-      "-",
-      input: "keep hall gate\nduct drive hall gate 1% # from the \u{200e}survey\n",
-    ) == refused(1, "line 2: the line has a control character, U+200E")
-    expect run_command(
-      "-",
-      input: "keep hall gate\nduct drive hall gate 1%\n#\told\u{1b} route\u{202c}\n",
-    ) == refused(1, "line 3: the line has a control character, U+001B")
-  })
-}
-
-test "a kept place that no duct or trench reaches is refused at its keep line" with scenarios {
-  east_site = """
-    # The east site
-    keep hall-a gate
-
-    keep hall-c hall-b
-    place vault
-    duct d hall-a gate 1%
-    trench t gate vault 1% 500
-    """
-  with_tool(() => {
-    expect run_command("-", input: "keep a b // halls\nduct d a b 1%\n")
-      == refused(1, "line 1: no duct or trench reaches the kept place '//'")
-    expect run_command("-", input: east_site)
-      == refused(1, "line 4: no duct or trench reaches the kept place 'hall-c'")
-    expect run_command("-", input: "keep a b")
-      == refused(1, "line 1: no duct or trench reaches the kept place 'a'")
-  })
-}
-
-test "any other mistake is reported ahead of a kept place that nothing reaches" with scenarios {
-  with_tool(() => {
-    expect run_command("-", input: "keep a b c\nduct d a b 1%\nduct e b cc 1%\n")
-      == refused(1, "line 3: no keep or place line declares 'cc'")
-    expect run_command("-", input: "keep a b\nbudget 1\nbudget 2\n")
-      == refused(1, "line 3: the budget is given twice")
-    expect run_command("-", input: "keep a\n")
-      == refused(1, "the map has to keep at least two places")
-  })
-}
-
-test "an either line that names a duct is refused at its line" with scenarios {
-  input = "keep a b\nduct d a b 1%\ntrench t a b 1% 500\neither t d\nbudget 500\n"
-  with_tool(() => {
-    expect run_command(each("-", "- --plan"), input: "{input}{each("", "keep unreached")}")
-      == refused(1, "line 4: no trench is named 'd'")
-  })
-}
-
-test "a hall that only a trench reaches is accepted" with scenarios {
-  site = "keep hall-a gate hall-new\nduct feed hall-a gate 1%\nbudget 50000\n"
-  stdout = """
-    Map: 3 places and 1 duct
-    Must stay connected: hall-a gate hall-new
-
-    Chance
-      Connected, exactly:  0
-      Separated, exactly:  1
-      Separated, rounded:  1.000e0
-
-    Combinations by number of cuts
-      Cuts  Connected  Separated  Ways to choose
-         0          0          1               1
-         1          0          1               1
-
-    Trenches by exact improvement (shown rounded)
-      Rank  Trench        Cost  Affordable  Improvement  Separated with it
-         1  spur    €40,000.00  yes         9.702e-1     2.980e-2
-
-    Recommended within €50,000.00: spur, for €40,000.00
-      Improvement, exactly:        0.9702
-      Connected with it, exactly:  0.9702
-
-    Smallest separating cuts
-      None is needed: the places are apart even with every duct intact.
-
-    """
-  with_tool(() => {
-    expect run_command("-", input: "{site}trench spur hall-a hall-new 2% 40000")
-      == CommandResult { stdout }
-
-    // Even a trench that's sure to be cut, or that costs too much, reaches its ends.
-    result = run_command("-", input: "{site}trench spur hall-new gate {each("100% 1", "2% 60000")}")
-    expect result.exit_code == 0 and result.stderr == ""
-  })
-}
-
-test "a place that isn't kept may go unused" with scenarios {
-  stdout = """
-    Map: 3 places and 1 duct
-    Must stay connected: a b
-
-    Chance
-      Connected, exactly:  0.99
-      Separated, exactly:  0.01
-      Separated, rounded:  1.000e-2
-
-    Combinations by number of cuts
-      Cuts  Connected  Separated  Ways to choose
-         0          1          0               1
-         1          0          1               1
-
-    Smallest separating cuts (1 duct each, 1 in all)
-      d
-
-    """
-  with_tool(() => {
-    expect run_command("-", input: "keep a b\nplace spare\nduct d a b 1%\n")
-      == CommandResult { stdout }
-  })
-}
-
-test "kept places that each have a duct may be apart" with scenarios {
-  stdout = """
-    Map: 4 places and 2 ducts
-    Must stay connected: a b
-
-    Chance
-      Connected, exactly:  0
-      Separated, exactly:  1
-      Separated, rounded:  1.000e0
-
-    Combinations by number of cuts
-      Cuts  Connected  Separated  Ways to choose
-         0          0          1               1
-         1          0          2               2
-         2          0          1               1
-
-    Smallest separating cuts
-      None is needed: the places are apart even with every duct intact.
-
-    """
-  with_tool(() => {
-    expect run_command("-", input: "keep a b\nplace u v\nduct d a u 1%\nduct e b v 1%\n")
-      == CommandResult { stdout }
   })
 }
 
