@@ -1,7 +1,11 @@
 // Which maps the command refuses, and which odd ones it accepts. map_file.tests has each message.
+import random
 import server/scenarios { CommandResult, run_command }
+import ./campus { Euros }
+import ./drawn_maps { map_text, random_map, unreached_kept }
 import ./main { refused, with_tool }
 import ./maps { chain }
+import ./missing_percent { expected_percent_warning }
 
 test "a mistake in the map exits with 1, and prints no report" with scenarios {
   with_tool(() => {
@@ -150,5 +154,25 @@ test "kept places that each have a duct may be apart" with scenarios {
   with_tool(() => {
     expect run_command("-", input: "keep a b\nplace u v\nduct d a u 1%\nduct e b v 1%\n")
       == CommandResult { stdout }
+  })
+}
+
+test "a drawn map is refused exactly if nothing reaches a kept place" (seed: u64) with scenarios {
+  set_time_limit(120s)
+  var rng = random.new(seed), map = random_map(edit rng)
+
+  // With fewer ducts and trenches, refusals are common.
+  map.campus.ducts.truncate(rng.below(8))
+  map.trenches.truncate(rng.below(4))
+  input = map_text(edit rng, map, Euros.units(50))
+  with_tool(() => {
+    result = run_command("-", input: input)
+    if unreached_kept(map).first() is some(place) {
+      line = (input.lines().find("keep p{place}") else panic("it's declared")) + 1
+      expect result
+        == refused(1, "line {line}: no duct or trench reaches the kept place 'p{place}'")
+    } else {
+      expect result.exit_code == 0 and result.stderr == expected_percent_warning(input)
+    }
   })
 }
