@@ -8,6 +8,7 @@ import ./drawn_maps { map_text, random_map, unreached_kept }
 import ./maps { chain, proposals, sample }
 import ./missing_percent { expected_percent_warning }
 import ./model
+import ./plan_report { plan_addition }
 
 pub fn with_tool(scene: fn()) {
   scenarios.run(main, autostart: false, files: [("chain", chain)], scene)
@@ -41,220 +42,6 @@ test "the whole report, from a file or from standard input" with scenarios {
   with_tool(() => {
     expect run_command("chain") == CommandResult { stdout }
     expect run_command("-", input: chain) == CommandResult { stdout }
-  })
-}
-
-test "--max-cuts says how many cuts it left out" with scenarios {
-  with_tool(() => {
-    expect run_command("chain --max-cuts 0").stdout
-      .ends_with("in all)\n  (2 not listed, because of --max-cuts)\n")
-    expect run_command("chain --max-cuts 1").stdout
-      .ends_with("in all)\n  west\n  (1 not listed, because of --max-cuts)\n")
-    expect run_command("chain --max-cuts 2") == run_command("chain")
-    expect run_command("chain --max-cuts -1").exit_code == 2
-  })
-}
-
-test "whatever --max-cuts is, the listed and unlisted cuts make up the total" with scenarios {
-  // Any two ducts separate a ring of five halls.
-  var ring = ""
-  for i in 0..5 { ring.add("keep p{i}\nduct d{i} p{i} p{(i + 1) % 5} 1%\n") }
-  with_tool(() => {
-    limit = each(0..10)
-    stdout = run_command("- --max-cuts {limit}", input: ring).stdout
-    expect stdout.lines().count(line => line.starts_with("  d")) == limit
-    expect stdout.ends_with("  ({10 - limit} not listed, because of --max-cuts)\n")
-  })
-}
-
-test "places that are already apart need no cut" with scenarios {
-  with_tool(() => {
-    input = each("keep a b\ntrench t a b 1% 500", "{chain}keep a b\nduct d a b 1%")
-    result = run_command("-", input: input)
-    expect result.exit_code == 0
-    expect result.stdout.contains("Connected, exactly:  0\n")
-    expect result.stdout.ends_with("the places are apart even with every duct intact.\n")
-  })
-}
-
-test "the trenches are ranked, and the best affordable one is recommended" with scenarios {
-  with_tool(() => {
-    expect run_command("-", input: "{chain}{proposals}budget 20000").stdout.contains("""
-
-      Trenches by exact improvement (shown rounded)
-        Rank  Trench                   Cost  Affordable  Improvement  Separated with it
-           1  direct             €90,000.00  no          2.786e-1     1.400e-3
-           2  second-west-cheap  €15,000.50  yes         7.200e-2     2.080e-1
-           2  second-west        €20,000.00  yes         7.200e-2     2.080e-1
-           4  spur                  €500.00  yes         0            2.800e-1
-
-      Recommended within €20,000.00: second-west-cheap, for €15,000.50
-        Improvement, exactly:        0.072
-        Connected with it, exactly:  0.792
-
-      """)
-  })
-}
-
-fn verdict(arguments: Str, last_line: Str) -> Text {
-  stdout = run_command(arguments, input: "{chain}{proposals}{last_line}").stdout
-  stdout.lines().filter(line => line.starts_with("Recommended")).join("\n")
-}
-
-test "--budget replaces the map's, and the report says why nothing is recommended" with scenarios {
-  with_tool(() => {
-    expect verdict("- --budget 90000", each("", "budget 1"))
-      == "Recommended within €90,000.00: direct, for €90,000.00"
-    expect verdict("- --budget 500", "budget 90000")
-      == "Recommended within €500.00: none, since no affordable trench helps"
-    expect verdict("-", "budget 0")
-      == "Recommended within €0.00: none, since no trench is affordable"
-    expect verdict("-", "") == "Recommended: none, since no budget was given"
-    expect run_command("chain --budget {each("-1", "48.000", "lots")}").exit_code == 2
-  })
-}
-
-test "either lines leave the ranking and the recommendation as they are" with scenarios {
-  input = "{chain}{proposals}budget 20000\n"
-  with_tool(() => {
-    expect run_command("-", input: "either direct second-west-cheap\n{input}either spur direct")
-      == run_command("-", input: "\n{input}")
-  })
-}
-
-// Returns what --plan adds to the report. It has to come just before the smallest cuts, and to
-// leave the rest as it is.
-fn plan_addition(options: Str, input: [u8]) -> Text {
-  (head, some(tail)) = run_command("- {options}", input: input).stdout
-      .cut_text("\n\nSmallest separating cuts")
-    else panic("every report has its cuts")
-  result = run_command("- --plan {options}", input: input)
-  expect result.exit_code == 0 and result.stderr == expected_percent_warning(input.utf8_lossy())
-  rest = result.stdout.strip_prefix("{head}\n\n") else panic("the report begins as before")
-  rest.strip_suffix("\n\nSmallest separating cuts{tail}") else panic("the report ends as before")
-}
-
-test "--plan adds the plan and what each budget buys" with scenarios {
-  with_tool(() => {
-    expect plan_addition("--budget 100000 {each("", "--max-cuts 0")}", sample) == """
-      Plan within €100,000.00: south-spur second-drive, for €89,000.00
-        Improvement, exactly:        0.00185669608083573553685580040101888
-        Connected with it, exactly:  0.99996568030303179226601082775461888
-        Smallest cuts with it:       2 ducts each, 1 in all
-
-      What each budget buys (shown rounded)
-              Cost  Separated  Trenches
-        €18,500.00  1.886e-3   b-yard
-        €31,000.00  1.019e-3   second-drive
-        €49,500.00  1.014e-3   second-drive b-yard
-        €58,000.00  9.075e-4   south-spur
-        €76,500.00  9.031e-4   south-spur b-yard
-        €89,000.00  3.432e-5   south-spur second-drive
-      """
-  })
-}
-
-test "two trenches that help only together are planned if both are affordable" with scenarios {
-  input = """
-    keep hall gate
-    place vault
-    duct feed hall gate 10%
-    trench in gate vault 10% 20000
-    trench out vault hall 10% 30000.50
-    budget 50000.50
-    """
-  with_tool(() => {
-    expect plan_addition("", input) == """
-      Plan within €50,000.50: in out, for €50,000.50
-        Improvement, exactly:        0.081
-        Connected with it, exactly:  0.981
-        Smallest cuts with it:       2 ducts each, 2 in all
-
-      What each budget buys (shown rounded)
-              Cost  Separated  Trenches
-        €50,000.50  1.900e-2   in out
-      """
-    expect plan_addition("--budget 50000.49", input)
-      == "Plan within €50,000.49: none, since no affordable set of trenches helps"
-  })
-}
-
-test "the plan obeys each either line by itself" with scenarios {
-  input = """
-    keep hall gate
-    duct feed hall gate 10%
-    either shallow deep
-    trench shallow hall gate 20% 100
-    trench deep hall gate 10% 300
-    trench bridge hall gate 25% 150
-    either deep bridge
-    budget 1000
-    """
-  with_tool(() => {
-    expect plan_addition("", input) == """
-      Plan within €1,000.00: shallow bridge, for €250.00
-        Improvement, exactly:        0.095
-        Connected with it, exactly:  0.995
-        Smallest cuts with it:       3 ducts each, 1 in all
-
-      What each budget buys (shown rounded)
-           Cost  Separated  Trenches
-        €100.00  2.000e-2   shallow
-        €250.00  5.000e-3   shallow bridge
-      """
-  })
-}
-
-test "of equally good sets, the plan is the cheapest, smallest and earliest" with scenarios {
-  input = """
-    keep hall gate
-    place shed
-    duct feed hall gate 50%
-    trench free hall shed 1% 0
-    trench west hall gate 50% 100
-    trench east hall gate 50% 100
-    trench armored hall gate 25% 200
-    trench dear hall gate 12.5% 350
-    budget 350
-    """
-  with_tool(() => {
-    expect plan_addition("", input) == """
-      Plan within €350.00: west armored, for €300.00
-        Improvement, exactly:        0.4375
-        Connected with it, exactly:  0.9375
-        Smallest cuts with it:       3 ducts each, 1 in all
-
-      What each budget buys (shown rounded)
-           Cost  Separated  Trenches
-        €100.00  2.500e-1   west
-        €200.00  1.250e-1   armored
-        €300.00  6.250e-2   west armored
-      """
-  })
-}
-
-test "the report says why there's no plan" with scenarios {
-  with_tool(() => {
-    expect plan_addition("", each("keep a b\nduct d a b 1%\n", "{chain}{proposals}"))
-      == "Plan: none, since no budget was given"
-    expect plan_addition("--budget 500", each(copy chain, "{chain}{proposals}"))
-      == "Plan within €500.00: none, since no affordable set of trenches helps"
-  })
-}
-
-test "free trenches may join up a map, even on a budget of nothing" with scenarios {
-  input = "keep a b\nplace v\ntrench in a v 0 0\ntrench out v b 0 0\nbudget 0"
-  with_tool(() => {
-    expect plan_addition("", input) == """
-      Plan within €0.00: in out, for €0.00
-        Improvement, exactly:        1
-        Connected with it, exactly:  1
-        Smallest cuts with it:       1 duct each, 2 in all
-
-      What each budget buys (shown rounded)
-         Cost  Separated  Trenches
-        €0.00  0          in out
-      """
   })
 }
 
