@@ -1,6 +1,6 @@
 // When the command warns of a costly map or plan.
 import random
-import server/scenarios { run_command }
+import server/scenarios { CommandResult, run_command }
 import ./main { with_tool }
 import ./maps { cut_off, dense_map, islands, sample }
 import ./model
@@ -39,6 +39,42 @@ test "a densely meshed map gets a warning as well as its report" with scenarios 
     result = run_command("-", input: input)
     expect result.exit_code == 0 and result.stdout.contains("Smallest separating cuts")
     expect result.stderr.starts_with("fibercuts: the sweep has to track 11 boundary points")
+  })
+}
+
+test "a warned map gets its whole report, with counts of up to twenty digits" with scenarios {
+  // The ways to choose among 67 ducts, by Pascal's triangle.
+  var ways = List.filled(68, u64(0)), rows = List<Text>()
+  ways[0] = 1
+  for _ in 0..67 {
+    for cuts in reverse 1..68 { ways[cuts] += ways[cuts - 1] }
+  }
+
+  for cuts, count in ways {
+    cell = "{count}".with_commas().pad_start(26)
+    rows.push("{"{cuts}".pad_start(6)}          0  {cell}  {cell}")
+  }
+
+  stdout = """
+    Map: 14 places and 67 ducts
+    Must stay connected: island rock p0 p1 p2 p3 p4 p5 p6 p7 p8 p9 p10 p11
+
+    Chance
+      Connected, exactly:  0
+      Separated, exactly:  1
+      Separated, rounded:  1.000e0
+
+    Combinations by number of cuts
+      Cuts  Connected                   Separated              Ways to choose
+    {rows.join("\n")}
+
+    Smallest separating cuts
+      None is needed: the places are apart even with every duct intact.
+
+    """
+  with_tool(() => {
+    expect run_command("-", input: "{cut_off}{dense_map(12, 66)}")
+      == CommandResult { stdout, stderr: width_warning(11) }
   })
 }
 

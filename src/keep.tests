@@ -4,7 +4,7 @@ import server/scenarios { CommandResult, run_command }
 import ./campus { Euros }
 import ./drawn_maps { map_text, random_map, unreached_kept }
 import ./main { refused, with_tool }
-import ./maps { chain, sample }
+import ./maps { chain, chain_and_spare, sample }
 
 const loop_site = """
   place vault
@@ -254,6 +254,8 @@ test "a named place that nothing reaches is refused at its place line" with scen
   with_tool(() => {
     expect run_command("- --keep spare --keep hall", input: "{chain}place spare")
       == refused(1, "line 5: no duct or trench reaches the kept place 'spare'")
+    expect run_command("- --keep spare --keep hall", input: chain_and_spare)
+      == refused(1, "line 2: no duct or trench reaches the kept place 'spare'")
   })
 }
 

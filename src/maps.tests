@@ -10,6 +10,15 @@ pub const chain = """
 
   """
 
+// Nothing reaches the spare place.
+pub const chain_and_spare = """
+  keep hall gate
+  place vault spare
+  duct west hall vault 1%
+  duct east vault gate 2%
+
+  """
+
 // Trenches to go with `chain`.
 pub const proposals = """
   trench spur vault shed 0 500

@@ -4,7 +4,7 @@ import server/scenarios { CommandResult, run_command }
 import ./campus { Euros }
 import ./drawn_maps { map_text, random_map, unreached_kept }
 import ./main { refused, with_tool }
-import ./maps { chain }
+import ./maps { chain, chain_and_spare }
 import ./missing_percent { expected_percent_warning }
 
 test "a mistake in the map exits with 1, and prints no report" with scenarios {
@@ -13,6 +13,21 @@ test "a mistake in the map exits with 1, and prints no report" with scenarios {
       == refused(1, "line 5: the place 'gate' is declared twice")
     expect run_command("-") == refused(1, "the map has to keep at least two places")
     expect run_command("-", input: [0xff]) == refused(1, "line 1: the map isn't UTF-8")
+  })
+}
+
+test "a line that could be misread is refused" with scenarios {
+  (line, message) = each(
+    (
+      "trench spur hall gate 1% 48.000",
+      "'48.000' isn't an amount in euros, such as 48000 or 48000.50",
+    ),
+    ("place gate#2", "a word can't have a #, and a comment needs a space before it"),
+    ("duct north\u{200b} hall gate 1%", "the line has an invisible character, U+200B"),
+    ("trench west hall gate 1% 9000", "another duct or trench is named 'west'"),
+  )
+  with_tool(() => {
+    expect run_command("-", input: "{chain_and_spare}{line}\n") == refused(1, "line 5: {message}")
   })
 }
 
