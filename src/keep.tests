@@ -1,9 +1,10 @@
-// The report and the refusals with --keep.
+// The map, the report and the refusals with --keep.
 import random
 import server/scenarios { CommandResult, run_command }
 import ./campus { Euros }
 import ./drawn_maps { map_text, random_map, unreached_kept }
 import ./main { refused, with_tool }
+import ./map_file { Mistake, parse }
 import ./maps { chain, chain_and_spare, sample }
 
 const loop_site = """
@@ -18,6 +19,31 @@ const loop_site = """
   budget 30000
 
   """
+
+test "keeping only some places changes which are kept, and nothing else" {
+  expect map_file.written(keeping_only(parse(map_file.plain), ["gate", "b"]))
+    == map_file.plain.replace("keep a b annex gate\nplace", "keep b gate\nplace a annex")
+  expect keeping_only(parse(map_file.sample), ["Cúirt", "vault"]).campus.places
+      .map(place => place.is_kept)
+    == [false, true, true]
+}
+
+test "only a place can be kept, and it's spelled exactly as in the map" {
+  name = each("d1", "t1", "Vault", "Cuirt", "Cu\u{301}irt", "vault ", "hall", "")
+  expect keeping_only(parse(map_file.sample), ["hall-a", name, "later"]) fails UnknownPlace { name }
+}
+
+test "a place can be kept only if a duct or a trench reaches it" {
+  expect keeping_only(parse(map_file.plain), ["vault", "a", "shed"]) fails Mistake {
+    line_number: 2,
+    message: "no duct or trench reaches the kept place 'shed'",
+  }
+
+  expect keeping_only(parse(map_file.plain), ["shed", "barn"]) fails UnknownPlace { name: "barn" }
+
+  with_spur = parse("{map_file.plain}\ntrench spur shed b 1% 500")
+  expect keeping_only(with_spur, ["a", "shed"]).campus.kept_count() == 2
+}
 
 test "--keep gives the report for just the named places" with scenarios {
   stdout = """

@@ -6,7 +6,8 @@ import ./campus { Campus, Euros, parse_euros }
 import ./chance { Chance, exceeds }
 import ./connectivity { is_connection_chance }
 import ./counts
-import ./map_file { MapFile, Mistake, UnknownPlace }
+import ./keep { UnknownPlace }
+import ./map_file { MapFile, Mistake }
 import ./ordering
 import ./plan
 import ./reliability
@@ -46,39 +47,9 @@ type Budget = Text
 
 fn Options.kept_names(self) -> List<Text> { @keep.map(name => name.text()) }
 
-// There are no names, or two or more that all differ.
-spec fn is_usable(names: [Text]) -> Bool {
-  names.size != 1 and every j in 0..names.size {
-    every i in 0..j { names[i] != names[j] }
-  }
-}
-
-// Returns what's wrong with the names of --keep, as far as that can be told without the map.
-fn keep_problem(names: [Text]) -> Text? {
-  claim (result is none) == is_usable(names)
-
-  if names is [only] {
-    return "names only '{only}', and has to be given for two places or more"
-  }
-
-  var seen = Set<Text>()
-  for done, name in names {
-    invariant every other in seen { names[..done].has(other) }
-
-    if seen.has(name) { return "names '{name}' twice" }
-    seen.add(name)
-  }
-
-  none
-}
-
 fn read_map(source: cli.FileOrDash) -> MapFile {
   bytes = io.reader_or_stdin(source.path()).read_all()
   map_file.parse(map_file.decode(bytes))
-}
-
-fn map_in_force(take written: MapFile, names: [Text]) -> MapFile {
-  if names.is_empty() { written } else { map_file.keeping_only(written, names) }
 }
 
 fn budget_in_force(map: MapFile, options: Options) -> Euros? {
@@ -244,18 +215,18 @@ fn main() -> u8 {
       if given.keep.is_empty() {
         identical(asked, written)
       } else {
-        map_file.keeps_only(asked, written, given.kept_names())
+        keep.keeps_only(asked, written, given.kept_names())
       }
     }
   }
 
   // A lone or repeated name never gets a report.
-  claim before print_report(_, given, _) { is_usable(given.kept_names()) }
+  claim before print_report(_, given, _) { keep.is_usable(given.kept_names()) }
 
   options = cli.read<Options>("fibercuts") catch e { return cli.report(e) }
   names = options.kept_names()
-  if keep_problem(names) is some(problem) { return report_error(2, "--keep: {problem}") }
-  map = map_in_force(read_map(options.map), names) catch e {
+  if keep.problem_with(names) is some(problem) { return report_error(2, "--keep: {problem}") }
+  map = keep.map_in_force(read_map(options.map), names) catch e {
     return match e {
       Mistake(mistake) => report_error(1, mistake.text())
       UnknownPlace(place) => report_error(2, "--keep: the map has no place named '{place.name}'")

@@ -1,4 +1,6 @@
 // Reads the planner's map. README.md describes the format.
+part unreached
+
 import unicode
 import ./campus { Campus, Duct, Euros, Place, Trench, parse_euros }
 import ./chance { Chance }
@@ -15,20 +17,6 @@ pub data MapFile {
 }
 
 pub data WrittenChance { line_number: Int, text: Text, value: Chance }
-
-spec fn is_end_of(ducts: [Duct], place: Int) -> Bool {
-  any duct in ducts { duct.from == place or duct.to == place }
-}
-
-spec fn is_reached(map: MapFile, place: Int) -> Bool {
-  is_end_of(map.campus.ducts + map.trenches.map(trench => trench.duct), place)
-}
-
-pub spec fn is_every_kept_reached(map: MapFile) -> Bool {
-  every position, place in map.campus.places {
-    if place.is_kept { is_reached(map, position) }
-  }
-}
 
 pub data Mistake { line_number: Int?, message: Text }
 
@@ -96,85 +84,6 @@ pub fn parse(text: Str) -> MapFile {
 fn first_missing_percent(chances: [WrittenChance]) -> WrittenChance? {
   if not chances.any(chance => chance.text.ends_with("%")) { return none }
   chances.first_where(chance => not chance.text.ends_with("%") and not chance.value.is_zero())
-}
-
-pub data UnknownPlace { name: Text }
-
-spec fn is_declared(map: MapFile, name: Text) -> Bool {
-  any place in map.campus.places { place.name == name }
-}
-
-// `map` keeps exactly the named places, and differs from `written` in nothing else.
-pub spec fn keeps_only(map: MapFile, written: MapFile, names: [Text]) -> Bool {
-  identical(map, MapFile {
-    ..written,
-    campus: Campus { ..written.campus, places: map.campus.places },
-  })
-    and map.campus.places.size == written.campus.places.size
-    and (every position, place in map.campus.places {
-      place.name == written.campus.places[position].name and place.is_kept == names.has(place.name)
-    })
-    and every name in names { is_declared(written, name) }
-}
-
-// Returns the map as if its keep lines had just these names, and its place lines all the rest.
-pub fn keeping_only(take map: MapFile, names: [Text]) -> MapFile {
-  claim if succeeds {
-    keeps_only(result, old map, names) and is_every_kept_reached(result)
-  }
-
-  // It's refused only for a name that isn't a place, or for a named place that nothing reaches.
-  claim succeeds
-    == ((every name in names { is_declared(old map, name) })
-      and every position, place in (old map).campus.places {
-        if names.has(place.name) { is_reached(old map, position) }
-      })
-
-  declared = Set.of(map.campus.places.map(place => place.name))
-  for name in names {
-    if not declared.has(name) { fail UnknownPlace { name } }
-  }
-
-  named = Set.of(names)
-  for edit place in map.campus.places { place.is_kept = named.has(place.name) }
-
-  // A place line may declare a place that nothing reaches, which is only a mistake once it's kept.
-  check_kept_are_reached(map)
-  map
-}
-
-fn check_kept_are_reached(map: MapFile) {
-  claim succeeds == is_every_kept_reached(map)
-
-  place = first_unreached_kept(map) else return
-  fail Mistake {
-    line_number: map.place_line_numbers[place],
-    message: "no duct or trench reaches the kept place '{map.campus.places[place].name}'",
-  }
-}
-
-fn first_unreached_kept(map: MapFile) -> Size? {
-  claim (result is none) == is_every_kept_reached(map)
-  claim if result is some(first) {
-    is_kept(map.campus, first) and not is_reached(map, first) and every place in 0..first {
-      if is_kept(map.campus, place) { is_reached(map, place) }
-    }
-  }
-
-  ducts = map.campus.ducts + map.trenches.map(trench => trench.duct)
-  var is_end = List.filled(map.campus.places.size, false)
-  for done, duct in ducts {
-    invariant every place, is_marked in is_end { is_marked == is_end_of(ducts[..done], place) }
-
-    is_end[duct.from] = true
-    is_end[duct.to] = true
-  }
-
-  for position, place in map.campus.places {
-    if place.is_kept and not is_end[position] { return position }
-  }
-
-  none
 }
 
 // Returns the lines that have words.

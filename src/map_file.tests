@@ -1,6 +1,6 @@
 import unicode
 
-const sample = """
+pub const sample = """
   # Two halls and a vault.
   duct d1 hall-a vault 0.4%  # a place may be declared later
 
@@ -132,7 +132,7 @@ test "a damaged map is refused, or its ducts join places that exist" (at: u16, n
 }
 
 // Each line is spelled just as `written` spells it.
-const plain = """
+pub const plain = """
   keep a b annex gate
   place shed vault
   duct west a b 0.25
@@ -141,7 +141,7 @@ const plain = """
   budget 50000.25
   """
 
-fn written(map: MapFile) -> Text {
+pub fn written(map: MapFile) -> Text {
   places = map.campus.places
   var lines: List<Text> = [
     "keep {places.filter(place => place.is_kept).map(place => place.name).join(" ")}",
@@ -209,28 +209,4 @@ test "any space is read as a space, and any other blank is refused or read as it
       expect (code.hex(4), found) == (code.hex(4), reading("{plain[..at]}{look}{plain[at..]}"))
     }
   }
-}
-
-test "keeping only some places changes which are kept, and nothing else" {
-  expect written(keeping_only(parse(plain), ["gate", "b"]))
-    == plain.replace("keep a b annex gate\nplace", "keep b gate\nplace a annex")
-  expect keeping_only(parse(sample), ["Cúirt", "vault"]).campus.places.map(place => place.is_kept)
-    == [false, true, true]
-}
-
-test "only a place can be kept, and it's spelled exactly as in the map" {
-  name = each("d1", "t1", "Vault", "Cuirt", "Cu\u{301}irt", "vault ", "hall", "")
-  expect keeping_only(parse(sample), ["hall-a", name, "later"]) fails UnknownPlace { name }
-}
-
-test "a place can be kept only if a duct or a trench reaches it" {
-  expect keeping_only(parse(plain), ["vault", "a", "shed"]) fails Mistake {
-    line_number: 2,
-    message: "no duct or trench reaches the kept place 'shed'",
-  }
-
-  expect keeping_only(parse(plain), ["shed", "barn"]) fails UnknownPlace { name: "barn" }
-
-  with_spur = parse("{plain}\ntrench spur shed b 1% 500")
-  expect keeping_only(with_spur, ["a", "shed"]).campus.kept_count() == 2
 }
