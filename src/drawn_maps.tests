@@ -1,20 +1,27 @@
 // Draws small maps, and writes them out as a planner might.
 import big { Nat }
 import random
-import ./campus { Duct, Euros }
-import ./map_file { MapFile }
+import ./campus { Campus, Duct, Euros, Trench }
 import ./model
 
-pub fn random_map(edit rng: random.Rng) -> MapFile {
+// What a map says, before it has any lines.
+pub data DrawnMap {
+  campus: Campus,
+  trenches: List<Trench>,
+  rivals: List<Set<Size>> = [],
+  budget: Euros,
+}
+
+pub fn random_map(edit rng: random.Rng) -> DrawnMap {
   var campus = model.with_mixed_chances(edit rng, model.random_campus(edit rng))
   campus.ducts.truncate(7)
   count = rng.between(1, 6)
   proposed = model.random_trenches(edit rng, campus.places.size, count, has_mixed_chances: true)
-  MapFile { campus, trenches: proposed, budget: Euros.units(rng.below(4) * 50) }
+  DrawnMap { campus, trenches: proposed, budget: Euros.units(rng.below(4) * 50) }
 }
 
 // The positions of the kept places that no duct or trench reaches.
-pub fn unreached_kept(map: MapFile) -> List<Size> {
+pub fn unreached_kept(map: DrawnMap) -> List<Size> {
   ducts = map.campus.ducts + map.trenches.map(trench => trench.duct)
   List
     .filled_by(map.campus.places.size, place => Size(place))
@@ -23,7 +30,7 @@ pub fn unreached_kept(map: MapFile) -> List<Size> {
 }
 
 // The lines of different kinds are mixed up, but those of one kind stay in order.
-pub fn map_text(edit rng: random.Rng, map: MapFile, budget: Euros) -> Text {
+pub fn map_text(edit rng: random.Rng, map: DrawnMap, budget: Euros) -> Text {
   var kinds: List<List<Text>> = [[], [], [], ["budget {budget}"]], text = ""
   for place in map.campus.places {
     kinds[0].push("{if place.is_kept { "keep" } else { "place" }} {place.name}")

@@ -10,11 +10,11 @@ import ./connectivity { is_kept }
 pub data MapFile {
   campus: Campus,
   trenches: List<Trench>,
-  rivals: List<Set<Size>> = [],
+  rivals: List<Set<Size>>,
   budget: Euros?,
-  place_line_numbers: List<Int> = [],      // The line that declares each place.
-  missing_percent: WrittenChance? = none,  // A chance whose % may have been forgotten.
-}
+  place_line_numbers: List<Int>,    // The line that declares each place.
+  missing_percent: WrittenChance?,  // A chance whose % may have been forgotten.
+} where place_line_numbers.size == campus.places.size
 
 pub data WrittenChance { line_number: Int, text: Text, value: Chance }
 

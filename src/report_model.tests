@@ -5,9 +5,8 @@ import random
 import server/scenarios { run_command }
 import ./campus { Campus, Duct, Euros, Trench }
 import ./chance { Chance }
-import ./drawn_maps { map_text, random_map, unreached_kept }
+import ./drawn_maps { DrawnMap, map_text, random_map, unreached_kept }
 import ./main { with_tool }
-import ./map_file { MapFile }
 import ./missing_percent { expected_percent_warning }
 import ./model
 import ./plan_report { plan_addition }
@@ -63,7 +62,7 @@ fn expected_counts(campus: Campus) -> List<Text> {
 // `lost` is the chance of separation with the trench dug.
 data Outcome { trench: Trench, lost: Nat, gain: Nat }
 
-fn expected_ranking(map: MapFile) -> List<Outcome> {
+fn expected_ranking(map: DrawnMap) -> List<Outcome> {
   outcomes = map.trenches.map(trench => {
     units = model_units(Campus { ..map.campus, ducts: map.campus.ducts + [trench.duct] })
     gain = units.checked_sub(model_units(map.campus)) else panic("a trench does no harm")
@@ -157,7 +156,7 @@ test "every figure in the report is the model's" (seed: u64) with scenarios {
     }
   }
 
-  budget = map.budget else panic("it has a budget")
+  budget = map.budget
   input = map_text(edit rng, map, budget)
   limit = if rng.below(2) == 0 { rng.below(4) } else { 99 }
   with_tool(() => {
@@ -185,7 +184,12 @@ test "every figure in the plan is the model's" (seed: u64) with scenarios {
   var campus = model.with_mixed_chances(edit rng, model.random_campus(edit rng))
   campus.ducts.truncate(3)
   offer = model.random_offer(edit rng, campus.places.size, 5)
-  var map = MapFile { campus, trenches: offer.trenches, rivals: offer.rivals, budget: offer.budget }
+  var map = DrawnMap {
+    campus,
+    trenches: offer.trenches,
+    rivals: offer.rivals,
+    budget: offer.budget,
+  }
 
   // A place that nothing reaches isn't kept, so that there's a report to compare.
   for place in unreached_kept(map) { map.campus.places[place].is_kept = false }
