@@ -5,6 +5,7 @@ import system
 import ./campus { Campus, Euros, parse_euros }
 import ./chance { Chance, exceeds }
 import ./connectivity { is_connection_chance }
+import ./costly
 import ./counts
 import ./keep { UnknownPlace }
 import ./map_file { MapFile, Mistake }
@@ -16,18 +17,6 @@ import ./smallest_cuts
 import ./sweep
 import ./trench_sets { Offer }
 import ./trenches { Appraisal }
-
-// From about this many boundary points, a run can take a minute and gigabytes of memory.
-const costly_width = 11
-
-// From about this estimate, a run can take a gigabyte, even if its boundary is narrower.
-const costly_estimate = 20e9
-
-// This many allowed sets are taken to be costly on any map, so that counting them can stop early.
-const costly_set_count = 100_000
-
-// From about this sum of the sets' estimates, a plan can take a minute if few are ruled out.
-const costly_plan_estimate = 5e12
 
 // Counts the combinations of duct cuts that separate a campus, and ranks proposed trenches.
 data Options {
@@ -57,8 +46,9 @@ fn budget_in_force(map: MapFile, options: Options) -> Euros? {
   parse_euros(text) else panic("a Budget is an amount")
 }
 
-// Without a budget, there's nothing to plan with.
-fn offer_in_force(map: MapFile, options: Options) -> Offer? {
+// A plan is made only with --plan and a budget.
+fn offer_to_plan(map: MapFile, options: Options) -> Offer? {
+  if not options.plan { return none }
   Offer { trenches: map.trenches, rivals: map.rivals, budget: try budget_in_force(map, options) }
 }
 
@@ -68,38 +58,6 @@ fn warn_of_missing_percent(map: MapFile) {
   // Log.line would cut a long chance short.
   io.print_error(
     "fibercuts: line {chance.line_number}: the chance {chance.text} has no %, so it's read as {chance.value.percent_text()}"
-  )
-}
-
-// `order` is that of today's sweep. A trench's sweep has one more duct, and may be wider. The
-// plan's sweeps are judged by that of its largest set.
-fn warn_if_costly(map: MapFile, options: Options, order: ordering.Order) {
-  duct_count = map.campus.ducts.size
-  trench_width = trenches.greatest_width(map.campus, map.trenches)
-  var width = max(order.width, trench_width), set_count = 0
-  var estimate = max(
-    ordering.estimated_cost(duct_count, order.width),
-    ordering.estimated_cost(duct_count + 1, trench_width),
-  )
-  if options.plan and offer_in_force(map, options) is some(offer) {
-    survey = offer.survey(costly_set_count)
-    dug = offer.dig(map.campus, survey.largest)
-    dug_width = ordering.choose(dug).width
-    width = max(width, dug_width)
-    estimate = max(estimate, ordering.estimated_cost(dug.ducts.size, dug_width))
-    set_count = survey.count
-  }
-
-  if width >= costly_width or estimate >= costly_estimate {
-    warn("the sweep has to track {width} boundary points at once")
-  } else if set_count >= costly_set_count or F64(set_count) * estimate >= costly_plan_estimate {
-    warn("the plan has to choose among at least {set_count.with_commas()} sets of trenches")
-  }
-}
-
-fn warn(reason: Str) {
-  Log.line(
-    "fibercuts: {system.unquoted_line(reason)}, which on a map of this size may take a lot of time and memory"
   )
 }
 
@@ -143,7 +101,10 @@ fn print_report(map: MapFile, options: Options, print: fn([u8]) fails io.Error) 
   warn_of_missing_percent(map)
   print(report.summary(map.campus))
   order = ordering.choose(map.campus)
-  warn_if_costly(map, options, order)
+  planned = offer_to_plan(map, options)
+  if costly.concern(map.campus, order, map.trenches, planned) is some(concern) {
+    Log.line("fibercuts: {system.unquoted_line(concern.text())}")
+  }
 
   diagram = sweep.build(map.campus, order.ducts)
   today = reliability.connection_chance(diagram)
@@ -158,12 +119,10 @@ fn print_report(map: MapFile, options: Options, print: fn([u8]) fails io.Error) 
     print(report.recommendation(advice, today, budget))
   }
 
-  if options.plan {
-    if offer_in_force(map, options) is some(offer) {
-      print(plan_sections(map.campus, today, offer, advice.ranking))
-    } else {
-      print(report.no_plan_without_budget())
-    }
+  if planned is some(offer) {
+    print(plan_sections(map.campus, today, offer, advice.ranking))
+  } else if options.plan {
+    print(report.no_plan_without_budget())
   }
 
   // The cuts come last, since there may be very many.

@@ -68,12 +68,6 @@ pub fn estimated_effort(campus: Campus) -> F64 {
 // Even the narrowest sweep takes about this much effort.
 fn overhead(campus: Campus) -> F64 { 200.0 * F64(campus.ducts.size) }
 
-// A rough measure of a sweep's memory. Each situation on the boundary has a count for each number
-// of cuts, and each count has a bit for each duct.
-pub fn estimated_cost(duct_count: Int, width: Int) -> F64 {
-  effort_at(width) * F64(duct_count).powi(2)
-}
-
 fn effort_at(width: Int) -> F64 { growth_per_point.powi(width) }
 
 fn links_of(campus: Campus) -> Links {

@@ -3,7 +3,6 @@ import parallel
 import ./campus { Campus, Duct, Euros, Trench }
 import ./chance { Chance, exceeds, is_difference }
 import ./connectivity { is_connection_chance }
-import ./ordering
 import ./reliability
 import ./sweep
 
@@ -88,13 +87,8 @@ fn appraise(campus: Campus, trench: Trench) -> Appraisal {
   Appraisal { trench, connection: reliability.connection_chance(diagram) }
 }
 
-fn with_trench(campus: Campus, trench: Trench) -> Campus {
+pub fn with_trench(campus: Campus, trench: Trench) -> Campus {
   Campus { places: campus.places, ducts: campus.ducts + [trench.duct] }
-}
-
-// The most boundary points that any trench's sweep will track, or 0 if there are no trenches.
-pub fn greatest_width(campus: Campus, trenches: [Trench]) -> Int {
-  parallel.map(trenches, trench => ordering.choose(with_trench(campus, trench)).width).max() else 0
 }
 
 // Of two that improve the chance equally, the cheaper comes first, and then the earlier in the map.
