@@ -14,7 +14,21 @@ pub data Trench { duct: Duct, cost: Euros } where cost.units >= 0
 
 pub data Campus { places: List<Place>, ducts: List<Duct> }
 
+// For each place, the others that it has a duct to.
+pub type Neighbors = List<List<Size>>
+
 pub fn Campus.kept_count(self) -> Size { @places.count(place => place.is_kept) }
+
+// Each neighbor is listed once, in the order of the ducts. The order of the sweep depends on that.
+pub fn Campus.neighbors(self) -> Neighbors {
+  var found = List.filled(@places.size, Set<Size>())
+  for duct in @ducts {
+    found[duct.from].add(duct.to)
+    found[duct.to].add(duct.from)
+  }
+
+  found.map(others => others.keys())
+}
 
 // Reads an amount such as "48000" or "48000.50". A third decimal is refused even if it's 0, since
 // whoever writes "48.000" probably means forty-eight thousand.

@@ -1,8 +1,8 @@
 // Chooses the order of the sweep. Each extra boundary point multiplies the sweep's work several
 // times over, so the order decides whether a map takes a moment or a day. It can't change an
 // answer.
-import ./campus { Campus }
-import ./skeleton { Neighbors, Skeleton }
+import ./campus { Campus, Neighbors }
+import ./skeleton { Skeleton }
 
 // `width` is the most boundary points after any place's ducts. `effort` is a guess at the sweep's
 // time, of which a core does some ten million a second.
@@ -34,51 +34,48 @@ const clear_gain = 0.7
 // Among equally good places, taking the oldest suits a mesh, and the newest suits a tree.
 type TieBreak = oldest | newest
 
-// For each place, its neighbors and the ducts that lead to them.
-type Links = List<Map<Size, List<Size>>>
-
 pub fn choose(campus: Campus) -> Order {
-  links = links_of(campus)
-  neighbors = links.map(them => them.keys())
+  neighbors = campus.neighbors()
   tour = best_tour(neighbors)
+  ducts = ducts_along(campus, neighbors, tour)
+  Order { ducts, width: tour.width, effort: tour.effort + overhead(campus) }
+}
+
+// At each place of the tour, the sweep takes its ducts to the places that came before it.
+fn ducts_along(campus: Campus, neighbors: Neighbors, tour: Tour) -> List<Size> {
+  var ducts_between = Map<(Size, Size), List<Size>>()
+  for index, duct in campus.ducts {
+    ducts_between.get_or_insert(lower_first(duct.from, duct.to), []).push(index)
+  }
+
   var walk = Walk(neighbors), order = List<Size>()
   for place in tour.places {
     // A duct that takes its other end off the boundary goes before the rest.
     var later = List<Size>()
-    for other, ducts in links[place] {
-      if walk.has_one_neighbor_left(other) {
-        order.extend(ducts)
-      } else if walk.is_visited[other] {
-        later.extend(ducts)
-      }
+    for other in neighbors[place] {
+      if not walk.is_visited[other] { continue }
+      ducts = ducts_between.get(lower_first(place, other)) else panic("neighbors share a duct")
+      if walk.has_one_neighbor_left(other) { order.extend(ducts) } else { later.extend(ducts) }
     }
 
     order.append(later)
     walk.visit(neighbors, place)
   }
 
-  Order { ducts: order, width: tour.width, effort: tour.effort + overhead(campus) }
+  order
 }
+
+fn lower_first(a: Size, b: Size) -> (Size, Size) { (min(a, b), max(a, b)) }
 
 // An effort that the chosen order won't exceed. It's quicker to find than the order.
 pub fn estimated_effort(campus: Campus) -> F64 {
-  greedy_tours(links_of(campus).map(them => them.keys()), 1)[0].effort + overhead(campus)
+  greedy_tours(campus.neighbors(), 1)[0].effort + overhead(campus)
 }
 
 // Even the narrowest sweep takes about this much effort.
 fn overhead(campus: Campus) -> F64 { 200.0 * F64(campus.ducts.size) }
 
 fn effort_at(width: Int) -> F64 { growth_per_point.powi(width) }
-
-fn links_of(campus: Campus) -> Links {
-  var links: Links = List.filled(campus.places.size, Map<Size, List<Size>>())
-  for index, duct in campus.ducts {
-    links[duct.from].get_or_insert(duct.to, []).push(index)
-    links[duct.to].get_or_insert(duct.from, []).push(index)
-  }
-
-  links
-}
 
 // A greedy walk sees only one place ahead, so manholes hide the map's shape from it, and a long
 // duct can lead it astray. So if the sweep would be costly, walks of the skeleton are refined too.

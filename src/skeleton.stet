@@ -1,8 +1,6 @@
 // The junctions of a map, and which of them are joined. Manholes along a street and spurs off it
 // are folded away, so a street grid has the same skeleton with them as without.
-
-// For each place, the others that it has a duct to.
-pub type Neighbors = List<List<Size>>
+import ./campus { Neighbors }
 
 // A place that was folded away, and the one or two neighbors that it had by then.
 data Fold { place: Size, ends: List<Size> }

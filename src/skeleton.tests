@@ -1,20 +1,9 @@
 import random
-import ./campus { Campus }
 import ./model
-
-fn skeleton_of(campus: Campus) -> Skeleton {
-  var neighbors: Neighbors = List.filled(campus.places.size, List<Size>())
-  for duct in campus.ducts {
-    neighbors[duct.from].push_unique(duct.to)
-    neighbors[duct.to].push_unique(duct.from)
-  }
-
-  Skeleton(neighbors)
-}
 
 test "manholes and spurs are folded away, and come back beside their junctions" {
   // Four junctions are each joined to every other, 0 to 2 by the manholes 4 and 5. 6 is on a spur.
-  skeleton = skeleton_of(model.campus_of(List.filled(7, true), [
+  campus = model.campus_of(List.filled(7, true), [
     (0, 1),
     (0, 3),
     (1, 2),
@@ -24,7 +13,8 @@ test "manholes and spurs are folded away, and come back beside their junctions" 
     (4, 5),
     (5, 2),
     (4, 6),
-  ]))
+  ])
+  skeleton = Skeleton(campus.neighbors())
   expect skeleton.neighbors.map(them => them.sorted())
     == [[1, 2, 3], [0, 2, 3], [0, 1, 3], [0, 1, 2]]
   expect skeleton.unfold([0, 1, 2, 3]) == [0, 1, 4, 6, 5, 2, 3]
@@ -33,7 +23,7 @@ test "manholes and spurs are folded away, and come back beside their junctions" 
 test "unfolding gives each place once" (seed: u64) {
   var rng = random.new(seed)
   campus = model.random_campus(edit rng)
-  skeleton = skeleton_of(campus)
+  skeleton = Skeleton(campus.neighbors())
   var order = List.filled_by(skeleton.neighbors.size, i => Size(i))
   rng.shuffle(edit order)
   expect skeleton.unfold(order).sorted() == List.filled_by(campus.places.size, i => Size(i))
