@@ -8,9 +8,6 @@ import big { power }
 import ./campus { Campus, Duct, Place }
 import ./chance { Chance, exceeds }
 import ./connectivity { is_connection_chance }
-import ./ordering
-import ./reliability
-import ./sweep
 
 pub spec fn target(place: Int, hubs: [Size]) -> Int {
   if hubs.get(place) is some(hub) { hub } else { place }
@@ -48,23 +45,6 @@ pub fn one_hub(campus: Campus, places: [Size]) -> List<Size> {
   var hubs = List.filled_by(campus.places.size, place => Size(place))
   for place in places { hubs[place] = places[0] }
   hubs
-}
-
-// A connection chance that the campus can't exceed, whichever ducts are added inside the groups.
-// Returns none if one group has every kept place, since the ceiling would then be certainty.
-pub fn ceiling(campus: Campus, hubs: [Size]) -> Chance? {
-  claim if result is some(limit) { is_ceiling(limit, campus, hubs) }
-
-  merged = merge(campus, hubs)
-  if merged.kept_count() < 2 { return none }
-
-  // In the campus's own order, each group adds at most one boundary point. An order that's chosen
-  // for the merged campus can be far wider, since a hub makes distant places neighbors.
-  remaining = List
-    .filled_by(campus.ducts.size, duct => Size(duct))
-    .filter(duct => not vanishes(campus.ducts[duct], hubs))
-  order = ordering.choose(campus).ducts.filter_map(duct => Size(try remaining.find(duct)))
-  reliability.connection_chance(sweep.build(merged, order))
 }
 
 // Each hub takes over its group's ducts, and is kept if any of the group is.

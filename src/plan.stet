@@ -209,11 +209,8 @@ fn explore(campus: Campus, offer: Offer, buys: [Buy], lead: Lead, manner: Manner
 
   if manner is :quick(_) { return try_first(campus, offer, lead) }
   tight = ceilings.tight(campus, offer, branch) else return try_first(campus, offer, lead)
-  if is_hopeless(offer, buys, branch, tight) { return none }
-  try_first(campus, offer, Lead {
-    branch: ceilings.reordered(campus, offer, branch),
-    ceiling: tight,
-  })
+  if is_hopeless(offer, buys, branch, tight.ceiling) { return none }
+  try_first(campus, offer, Lead { branch: tight.branch, ceiling: tight.ceiling })
 }
 
 fn try_first(campus: Campus, offer: Offer, lead: Lead) -> Finding {

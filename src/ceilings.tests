@@ -1,4 +1,6 @@
 import random
+import ./campus { Duct }
+import ./merging { one_hub }
 import ./model
 
 test "the ceiling is the chance with the places joined by ducts that can't be cut" (seed: u64) {
@@ -9,14 +11,14 @@ test "the ceiling is the chance with the places joined by ducts that can't be cu
   places = List.filled_by(rng.between(1, 4), _ => Size(rng.below(campus.places.size)))
   perfect = places.map(to => Duct { name: "x", from: places[0], to, cut_chance: model.tenths(0) })
   expected = model.connection_chance(Campus { ..campus, ducts: campus.ducts + perfect })
-  expect (ceiling(campus, one_hub(campus, places)) else model.tenths(10)).exact_text()
+  expect (merged_chance(campus, one_hub(campus, places)) else model.tenths(10)).exact_text()
     == expected.exact_text()
 }
 
 test "there's no ceiling only if every kept place is merged" {
   campus = model.campus_of([true, true, false], [(0, 2), (2, 1)])
-  expect ceiling(campus, one_hub(campus, [2, 1, 0])) is none
-  expect ceiling(campus, one_hub(campus, [2, 1])) == model.tenths(5)
+  expect merged_chance(campus, one_hub(campus, [2, 1, 0])) is none
+  expect merged_chance(campus, one_hub(campus, [2, 1])) == model.tenths(5)
 }
 
 test "several groups are each merged by themselves" (seed: u64) {
@@ -33,5 +35,5 @@ test "several groups are each merged by themselves" (seed: u64) {
   }
 
   expected = model.connection_chance(Campus { ..campus, ducts: campus.ducts + perfect })
-  expect (ceiling(campus, hubs) else model.tenths(10)).exact_text() == expected.exact_text()
+  expect (merged_chance(campus, hubs) else model.tenths(10)).exact_text() == expected.exact_text()
 }
