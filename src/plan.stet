@@ -34,7 +34,7 @@ type Manner = quick(patience: F64) | thorough
 pub data Buy { set: TrenchSet, connection: Chance }
 
 // A branch that's still to be explored, and its tight ceiling if that's known already.
-data Lead { branch: Branch, ceiling: Chance? = none }
+data Lead { branch: Branch, tight_ceiling: Chance? = none }
 
 // What a branch's first set buys, the branches that hold its other sets, and the sweep's effort.
 data Finding { buy: Buy, rest: List<Lead>, effort: F64 }
@@ -186,31 +186,41 @@ fn best_first(offer: Offer, ranking: [Appraisal]) -> List<Size> {
   order
 }
 
-// Returns none if no set in the branch can be the plan at any budget.
+// Tries the branch's first set, unless a ceiling shows that none of its sets can be the plan at any
+// budget. Then it returns none.
 fn explore(campus: Campus, offer: Offer, buys: [Buy], lead: Lead, manner: Manner) -> Finding? {
   proved require is_sound_lead(campus, offer, lead)
   claim accounts_for(campus, offer, buys, lead.branch, result)
 
-  branch = lead.branch
-  if lead.ceiling is some(known) {
-    return if is_hopeless(offer, buys, branch, known) {
-      none
-    } else {
-      try_first(campus, offer, lead)
-    }
-  }
-
-  // A branch of one set is as quick to try as to rule out.
-  if branch.options.size == 1 { return try_first(campus, offer, lead) }
-  if ceilings.rough(campus, offer, branch) is some(rough)
-      and is_hopeless(offer, buys, branch, rough) {
+  if needs_ceiling(lead)
+      and ceilings.rough(campus, offer, lead.branch) is some(rough)
+      and is_hopeless(offer, buys, lead.branch, rough) {
     return none
   }
 
-  if manner is :quick(_) { return try_first(campus, offer, lead) }
-  tight = ceilings.tight(campus, offer, branch) else return try_first(campus, offer, lead)
-  if is_hopeless(offer, buys, branch, tight.ceiling) { return none }
-  try_first(campus, offer, Lead { branch: tight.branch, ceiling: tight.ceiling })
+  bounded = if manner is :thorough and needs_ceiling(lead) {
+    tightened(campus, offer, lead)
+  } else {
+    lead
+  }
+
+  if bounded.tight_ceiling is some(tight) and is_hopeless(offer, buys, lead.branch, tight) {
+    return none
+  }
+
+  try_first(campus, offer, bounded)
+}
+
+// No new ceiling would be lower than an inherited one, and a branch of one set is as quick to try
+// as to rule out.
+fn needs_ceiling(lead: Lead) -> Bool { lead.tight_ceiling is none and lead.branch.options.size > 1 }
+
+// The lead with its tight ceiling, or as it is if that ceiling isn't worth its effort.
+fn tightened(campus: Campus, offer: Offer, lead: Lead) -> Lead {
+  proved require offer.is_sound(lead.branch)
+
+  tight = ceilings.tight(campus, offer, lead.branch) else return lead
+  Lead { branch: tight.branch, tight_ceiling: tight.ceiling }
 }
 
 fn try_first(campus: Campus, offer: Offer, lead: Lead) -> Finding {
@@ -224,10 +234,11 @@ fn try_first(campus: Campus, offer: Offer, lead: Lead) -> Finding {
   buy = Buy { set: split.first, connection }
   proof set_has_one_chance(campus, offer, buy)
 
-  // A branch that has lost none of the trenches has the same tight ceiling.
+  // A branch that has lost none of the trenches inherits the tight ceiling.
   is_dug = lead.branch.fullest().is_dug
   rest = split.rest.map(branch => {
-    Lead { branch, ceiling: if branch.fullest().is_dug == is_dug { lead.ceiling } else { none } }
+    has_lost_none = branch.fullest().is_dug == is_dug
+    Lead { branch, tight_ceiling: if has_lost_none { lead.tight_ceiling } else { none } }
   })
 
   Finding { buy, rest, effort: order.effort }

@@ -53,7 +53,7 @@ spec fn loses_nothing(
 
 spec fn is_sound_lead(campus: Campus, offer: Offer, lead: Lead) -> Bool {
   offer.is_sound(lead.branch)
-    and if lead.ceiling is some(ceiling) {
+    and if lead.tight_ceiling is some(ceiling) {
       ceilings.bounds_subsets(ceiling, campus, offer, lead.branch)
     } else {
       true
