@@ -9,6 +9,7 @@ import ./campus { Campus, Euros }
 import ./ceilings
 import ./chance { Chance, exceeds, is_difference }
 import ./connectivity { is_connection_chance }
+import ./ladder { is_ladder, is_matched, is_matched_by }
 import ./ordering
 import ./reliability
 import ./sweep
@@ -161,7 +162,7 @@ fn search(
       finding = found else continue
       spec earlier = buys
       proof cost_is_not_negative(campus, offer, finding.buy)
-      consider(edit buys, finding.buy)
+      ladder.consider(edit buys, finding.buy)
       proof finding_is_absorbed(campus, offer, earlier, buys, pending, findings[done..], finding)
       pending.extend(finding.rest)
       effort += finding.effort
@@ -254,7 +255,7 @@ fn is_hopeless(offer: Offer, buys: [Buy], branch: Branch, ceiling: Chance) -> Bo
   }
 
   price = offer.least_cost(branch)
-  best = best_within(buys, price)
+  best = ladder.best_within(buys, price)
   proof falls_short(offer, branch, best, ceiling, price)
   if ceiling.is_above(best.connection) { return false }
 
@@ -262,43 +263,6 @@ fn is_hopeless(offer: Offer, buys: [Buy], branch: Branch, ceiling: Chance) -> Bo
   best.connection.is_above(ceiling)
     or best.set.cost < price
     or best.set.size() <= branch.base.size()
-}
-
-// Adds the candidate if it's the best so far at its price, and drops the buys that it supersedes.
-fn consider(edit buys: List<Buy>, candidate: Buy) {
-  proved require is_rising(buys), candidate.set.cost.units >= 0
-  claim is_rising(buys) and keeps_the_best(old buys, candidate, buys)
-
-  cost = candidate.set.cost
-  best = best_within(buys, cost)
-  if not beats(candidate, best) { return }
-
-  cheaper = buys.filter(buy => buy.set.cost < cost)
-  dearer = buys.filter(buy => buy.set.cost > cost and beats(buy, candidate))
-  proof insertion_is_right(buys, candidate, best, cheaper, dearer)
-  buys = cheaper + [candidate] + dearer
-}
-
-fn best_within(buys: [Buy], budget: Euros) -> read Buy {
-  buys.last_where(buy => buy.set.cost <= budget) else panic("the first buy costs nothing")
-}
-
-fn beats(a: Buy, b: Buy) -> Bool {
-  claim result == is_preferred(a, b)
-
-  if a.connection.is_above(b.connection) { return true }
-  if b.connection.is_above(a.connection) { return false }
-  if a.set.cost != b.set.cost { return a.set.cost < b.set.cost }
-  if a.set.size() != b.set.size() { return a.set.size() < b.set.size() }
-
-  // Of the trenches that only one of them has, the earliest decides.
-  for trench, is_dug in a.set.is_dug {
-    invariant every earlier in 0..trench { a.set.has(earlier) == b.set.has(earlier) }
-
-    if is_dug != b.set.is_dug[trench] { return is_dug }
-  }
-
-  false
 }
 
 pub fn Buy.improvement(self, today: Chance) -> Chance {

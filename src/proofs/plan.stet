@@ -1,38 +1,12 @@
 // Why the search loses no set that's the plan at some budget.
 part of plan
 
-// The buy's cost already buys one that it isn't preferred to.
-spec fn is_matched_by(buy: Buy, other: Buy) -> Bool {
-  other.set.cost <= buy.set.cost and not is_preferred(buy, other)
-}
-
-spec fn is_matched(buy: Buy, buys: [Buy]) -> Bool {
-  any other in buys { is_matched_by(buy, other) }
-}
-
 spec fn is_held(buy: Buy, leads: [Lead]) -> Bool {
   any lead in leads { lead.branch.holds(buy.set) }
 }
 
 spec fn is_found(buy: Buy, found: Finding?) -> Bool {
   found is some(finding) and (is_matched_by(buy, finding.buy) or is_held(buy, finding.rest))
-}
-
-// The first buy is free, and each later one costs more and is preferred.
-spec fn is_rising(buys: [Buy]) -> Bool {
-  buys.size > 0 and buys[0].set.cost.units == 0 and is_in_order(buys)
-}
-
-spec fn is_in_order(buys: [Buy]) -> Bool {
-  every j in 0..buys.size {
-    every i in 0..j {
-      buys[i].set.cost < buys[j].set.cost and is_preferred(buys[j], buys[i])
-    }
-  }
-}
-
-spec fn is_ladder(campus: Campus, offer: Offer, buys: [Buy]) -> Bool {
-  is_rising(buys) and every buy in buys { is_possible(campus, offer, buy) }
 }
 
 spec fn loses_nothing(
@@ -80,14 +54,6 @@ spec fn accounts_for(
   }
 }
 
-spec fn keeps_the_best(before: [Buy], candidate: Buy, after: [Buy]) -> Bool {
-  is_matched(candidate, after)
-    and (every buy in before { is_matched(buy, after) })
-    and every buy in after {
-      identical(buy, candidate) or any kept in before { identical(kept, buy) }
-    }
-}
-
 proof fn earlier_is_an_order(a: TrenchSet, b: TrenchSet, c: TrenchSet, trench: Int, agreed: Int) {
   require 0 <= agreed <= trench, a.has(trench), not c.has(trench)
   require every earlier in 0..trench { a.has(earlier) == c.has(earlier) }
@@ -100,7 +66,7 @@ proof fn earlier_is_an_order(a: TrenchSet, b: TrenchSet, c: TrenchSet, trench: I
   }
 }
 
-proof fn preference_is_an_order(a: Buy, b: Buy, c: Buy) {
+pub proof fn preference_is_an_order(a: Buy, b: Buy, c: Buy) {
   claim if is_preferred(a, c) { is_preferred(a, b) or is_preferred(b, c) }
 
   prove every trench in 0..a.set.is_dug.size {
@@ -115,7 +81,7 @@ proof fn preference_is_an_order(a: Buy, b: Buy, c: Buy) {
   }
 }
 
-proof fn preference_goes_one_way(a: Buy, b: Buy) {
+pub proof fn preference_goes_one_way(a: Buy, b: Buy) {
   about is_preferred(a, b)
   claim not (is_preferred(a, b) and is_preferred(b, a))
 }
@@ -171,17 +137,6 @@ proof fn batch_loses_nothing(
   claim every found in findings { is_sound_finding(campus, offer, found) }
 }
 
-proof fn match_carries_over(buy: Buy, known: Buy, buys: [Buy]) {
-  require is_matched_by(buy, known), is_matched(known, buys)
-  claim is_matched(buy, buys)
-
-  prove every other in buys {
-    if is_matched_by(known, other) { is_matched_by(buy, other) }
-  } by {
-    preference_is_an_order(buy, known, other)
-  }
-}
-
 proof fn finding_is_absorbed(
   campus: Campus,
   offer: Offer,
@@ -193,41 +148,14 @@ proof fn finding_is_absorbed(
 ) {
   require loses_nothing(campus, offer, before, pending, findings), findings.size > 0
   require findings[0] is some(first) and identical(first, finding)
-  require keeps_the_best(before, finding.buy, after)
+  require ladder.keeps_the_best(before, finding.buy, after)
   claim loses_nothing(campus, offer, after, pending + finding.rest, findings[1..])
 
   prove every buy: Buy {
     if is_matched_by(buy, finding.buy) { is_matched(buy, after) }
   } by {
-    match_carries_over(buy, finding.buy, after)
+    ladder.match_carries_over(buy, finding.buy, after)
   }
-}
-
-proof fn insertion_is_right(buys: [Buy], candidate: Buy, best: Buy, cheaper: [Buy], dearer: [Buy]) {
-  spec cost = candidate.set.cost
-
-  require is_rising(buys), cost.units >= 0, is_preferred(candidate, best)
-  require buys.last_where(buy => buy.set.cost <= cost) == best
-  require cheaper == buys.filter(buy => buy.set.cost < cost)
-  require dearer == buys.filter(buy => buy.set.cost > cost and is_preferred(buy, candidate))
-
-  claim is_rising(cheaper + [candidate] + dearer)
-  claim keeps_the_best(buys, candidate, cheaper + [candidate] + dearer)
-
-  after = cheaper + [candidate] + dearer
-  prove every buy in buys {
-    if buy.set.cost <= cost { is_preferred(candidate, buy) }
-  } by {
-    preference_is_an_order(candidate, buy, best)
-  }
-
-  prove is_in_order(cheaper)
-  prove is_in_order(dearer)
-  prove every low in cheaper {
-    every high in dearer { is_preferred(high, low) }
-  }
-
-  prove every buy in buys { is_matched(buy, after) }
 }
 
 proof fn falls_short(offer: Offer, branch: Branch, best: Buy, ceiling: Chance, price: Euros) {
@@ -250,19 +178,6 @@ proof fn falls_short(offer: Offer, branch: Branch, best: Buy, ceiling: Chance, p
   }
 }
 
-proof fn rung_is_the_plan(campus: Campus, offer: Offer, buys: [Buy], at: Int, other: Buy) {
-  require is_rising(buys), 0 <= at < buys.size, is_matched(other, buys)
-  require other.set.cost.units < end_of_turn(offer, buys, at)
-  claim not is_preferred(other, buys[at])
-
-  prove every i, known in buys {
-    if is_matched_by(other, known) { not is_preferred(other, buys[at]) }
-  } by {
-    prove i <= at
-    preference_is_an_order(other, known, buys[at])
-  }
-}
-
 proof fn search_ends(campus: Campus, offer: Offer, buys: [Buy]) {
   require is_ladder(campus, offer, buys), loses_nothing(campus, offer, buys, [], [])
   claim are_best_buys(campus, offer, buys)
@@ -275,6 +190,6 @@ proof fn search_ends(campus: Campus, offer: Offer, buys: [Buy]) {
       }
     }
   } by {
-    rung_is_the_plan(campus, offer, buys, at, other)
+    ladder.rung_is_the_plan(campus, offer, buys, at, other)
   }
 }
