@@ -11,6 +11,7 @@ import ./keep { UnknownPlace }
 import ./map_file { MapFile, Mistake }
 import ./ordering
 import ./plan
+import ./plan_search
 import ./reliability
 import ./report
 import ./smallest_cuts
@@ -153,7 +154,7 @@ fn plan_sections(campus: Campus, today: Chance, offer: Offer, ranking: [Appraisa
     offered == offer and plan.are_best_buys(campus, offer, buys)
   }
 
-  buys = plan.best_buys(campus, today, offer, ranking)
+  buys = plan_search.best_buys(campus, today, offer, ranking)
   best = buys[buys.size - 1]
   if not best.connection.is_above(today) { return report.no_plan_helps(offer.budget) }
 
