@@ -168,7 +168,8 @@ fn needs_ceiling(lead: Lead) -> Bool { lead.tight_ceiling is none and lead.branc
 
 // The lead with its tight ceiling, or as it is if that ceiling isn't worth its effort.
 fn tightened(campus: Campus, offer: Offer, lead: Lead) -> Lead {
-  proved require offer.is_sound(lead.branch)
+  proved require is_sound_lead(campus, offer, lead)
+  claim is_sound_lead(campus, offer, result) and ceilings.is_reordering(result.branch, lead.branch)
 
   tight = ceilings.tight(campus, offer, lead.branch) else return lead
   Lead { branch: tight.branch, tight_ceiling: tight.ceiling }
