@@ -1,81 +1,87 @@
 # fibercuts
 
-Counts the combinations of duct cuts that separate the buildings of a data center campus, and ranks proposed trenches by exactly how much they help.
+fibercuts is a command for someone who plans the buried fiber ducts of a data center campus. You give it a map of the ducts, each one's chance of being cut, and the places that must stay connected. It tells you exactly how likely they are to stay connected, which few cuts would separate them, and which proposed trench would help most within your budget.
 
-Give it a map of the ducts, each one's chance of being cut, and the places that must stay connected. It prints the exact connection chance, the connected and separated cases for each number of cuts, the best trench within budget, and the smallest separating cuts. With `--plan`, it also finds the best set of trenches for the budget.
+## A first example
+
+This site has a carrier's gate, a vault and two halls. Two new ducts, called *trenches*, have been proposed.
+
+    gate ---- vault ---- hall-a
+                |          |
+                +------- hall-b
+
+Paste this into a terminal in the project's folder. It builds the program, and gives it the map of that site.
+
+```sh
+stet build -o tmp/fibercuts
+tmp/fibercuts - <<'END'
+keep  gate hall-a hall-b  # These must stay connected.
+place vault               # Routes may pass through this.
+
+#    name    from    to      chance of a cut
+duct drive   gate    vault   2%
+duct a-feed  vault   hall-a  1%
+duct b-feed  vault   hall-b  1%
+duct link    hall-a  hall-b  0.5%
+
+#      name          from  to      chance  cost in euros
+trench back-road     gate  hall-b  1%      80000
+trench second-drive  gate  vault   2%      30000
+
+budget 50000
+END
+```
+
+The program prints this report:
+
+```text
+Map: 4 places and 4 ducts
+Must stay connected: gate hall-a hall-b
+
+Chance
+  Connected, exactly:  0.97980498
+  Separated, exactly:  0.02019502
+  Separated, rounded:  2.020e-2
+
+Combinations by number of cuts
+  Cuts  Connected  Separated  Ways to choose
+     0          1          0               1
+     1          3          1               4
+     2          0          6               6
+     3          0          4               4
+     4          0          1               1
+
+Trenches by exact improvement (shown rounded)
+  Rank  Trench              Cost  Affordable  Improvement  Separated with it
+     1  back-road     €80,000.00  no          1.994e-2     2.524e-4
+     2  second-drive  €30,000.00  yes         1.960e-2     5.989e-4
+
+Recommended within €50,000.00: second-drive, for €30,000.00
+  Improvement, exactly:        0.0195960996
+  Connected with it, exactly:  0.9994010796
+
+Smallest separating cuts (1 duct each, 1 in all)
+  drive
+```
+
+- **The chance** that the gate and the halls are separated is about 2%. A rounded figure such as 2.020e-2 means 0.02020.
+- **The combinations** are all the ways in which ducts could be cut. Of the four ways to cut one duct, one separates the site, and so do all six ways to cut two.
+- **The trenches** are each judged alone. The back road would help most, but it costs too much, so the second drive is recommended.
+- **The smallest cuts** are all the ways to separate the site with the fewest ducts. Here, cutting the drive is enough.
 
 ## Running it
 
-    stet build -o tmp/fibercuts
+Usually you'll keep the map in a file, and give its name in place of the `-`, which means standard input. The rest of this page uses the sample map of a larger site:
+
     tmp/fibercuts examples/liffey.map
-    tmp/fibercuts examples/liffey.map --budget 150000 --max-cuts 3
-    tmp/fibercuts examples/liffey.map --budget 100000 --plan
-    tmp/fibercuts examples/liffey.map --keep hall-b --keep gate-north
 
-`--budget` replaces the map's budget, and `--keep` the places that must stay connected. `--max-cuts` shortens the list of smallest cuts, which can be very long. A map named `-` is read from standard input. The first run prints this, with part of the table left out here:
+These options can be combined:
+- `--budget EUROS` replaces the map's budget.
+- `--plan` also finds the best set of trenches for the budget.
+- `--keep NAME` asks about other places than those that the map keeps.
+- `--max-cuts N` lists at most N of the smallest cuts. Without it they're all listed, and there can be very many.
 
-    Map: 10 places and 13 ducts
-    Must stay connected: hall-a hall-b hall-c gate-north gate-south
-
-    Chance
-      Connected, exactly:  0.9981089842221960567291550273536
-      Separated, exactly:  0.0018910157778039432708449726464
-      Separated, rounded:  1.891e-3
-
-    Combinations by number of cuts
-      Cuts  Connected  Separated  Ways to choose
-         0          1          0               1
-         1         13          0              13
-         2         73          5              78
-         3        220         66             286
-       ...
-
-    Trenches by exact improvement (shown rounded)
-      Rank  Trench               Cost  Affordable  Improvement  Separated with it
-         1  perimeter     €140,000.00  no          1.846e-3     4.545e-5
-         2  south-spur     €58,000.00  yes         9.835e-4     9.075e-4
-         3  north-spur     €72,000.00  yes         8.893e-4     1.002e-3
-         4  second-drive   €31,000.00  yes         8.724e-4     1.019e-3
-         5  b-yard         €18,500.00  yes         4.557e-6     1.886e-3
-
-    Recommended within €75,000.00: south-spur, for €58,000.00
-      Improvement, exactly:        0.000983526601475785007757244575744
-      Connected with it, exactly:  0.999092510823671841736912271929344
-
-    Smallest separating cuts (2 ducts each, 5 in all)
-      north-drive west-fence
-      north-drive car-park
-      a-b-link b-c-link
-      south-drive substation
-      south-drive canal-bank
-
-It exits with 1 for a mistake in the map, 2 for a wrong command line or a file that can't be read, and 3 if output was lost. If its reader stops early, as `head` does, it exits quietly with 141.
-
-## Asking about a few places
-
-Give `--keep NAME` once for each of two or more places. For that run they're the ones that must stay connected, in place of those on the map's `keep` lines, and every chance, count, cut, recommendation and plan is for just them. Routes may still pass through the others. So with `--keep hall-b --keep gate-north`, the sample's best trench is north-spur, and south-spur comes last.
-
-The names may come from `keep` or `place` lines, and are spelled exactly as there. The report lists them in the map's order. A lone name, a repeated one or one that isn't a place is a wrong command line. A map that's refused without `--keep` is refused with it too. So is one in which no duct or trench reaches a place that you name, with exit code 1.
-
-## The plan
-
-The ranking judges each trench alone. `--plan` also finds the best *set* of trenches, and adds this just before the smallest cuts:
-
-    Plan within €100,000.00: south-spur second-drive, for €89,000.00
-      Improvement, exactly:        0.00185669608083573553685580040101888
-      Connected with it, exactly:  0.99996568030303179226601082775461888
-      Smallest cuts with it:       2 ducts each, 1 in all
-
-    What each budget buys (shown rounded)
-            Cost  Separated  Trenches
-      €18,500.00  1.886e-3   b-yard
-      €31,000.00  1.019e-3   second-drive
-      €49,500.00  1.014e-3   second-drive b-yard
-      €58,000.00  9.075e-4   south-spur
-      €76,500.00  9.031e-4   south-spur b-yard
-      €89,000.00  3.432e-5   south-spur second-drive
-
-A set is *allowed* if its total cost is within the budget and it obeys the map's `either` lines. The plan is the allowed set with the highest connection chance. Of equal ones it's the cheaper, then the one with fewer trenches, then the one with the earliest trench in the map that the other lacks. The table has each set that would be the plan at some budget from zero up to yours. If there's no budget, or no allowed set helps, one line says so in place of both sections.
+The program exits with 1 for a mistake in the map, 2 for a wrong command line or a file that can't be read, and 3 if output was lost. If its reader stops early, as `head` does, it exits quietly with 141.
 
 ## The map
 
@@ -97,6 +103,85 @@ A chance with no `%` is a fraction of 1. If any duct or trench has a `%` in its 
     fibercuts: line 20: the chance 0.2 has no %, so it's read as 20%
 
 It comes before any warning of a costly map, and changes neither the report nor the exit code. A run that's refused gets only its refusal.
+
+## The plan
+
+The ranking judges each trench alone. If your budget would buy several, `--plan` also finds the best *set* of them:
+
+    tmp/fibercuts examples/liffey.map --budget 100000 --plan
+
+That adds these two sections just before the smallest cuts:
+
+    Plan within €100,000.00: south-spur second-drive, for €89,000.00
+      Improvement, exactly:        0.00185669608083573553685580040101888
+      Connected with it, exactly:  0.99996568030303179226601082775461888
+      Smallest cuts with it:       2 ducts each, 1 in all
+
+    What each budget buys (shown rounded)
+            Cost  Separated  Trenches
+      €18,500.00  1.886e-3   b-yard
+      €31,000.00  1.019e-3   second-drive
+      €49,500.00  1.014e-3   second-drive b-yard
+      €58,000.00  9.075e-4   south-spur
+      €76,500.00  9.031e-4   south-spur b-yard
+      €89,000.00  3.432e-5   south-spur second-drive
+
+A set is *allowed* if its total cost is within the budget and it obeys the map's `either` lines. The plan is the allowed set with the highest connection chance. Of equal ones it's the cheaper, then the one with fewer trenches, then the one with the earliest trench in the map that the other lacks. The table has each set that would be the plan at some budget from zero up to yours. If there's no budget, or no allowed set helps, one line says so in place of both sections.
+
+## Asking about a few places
+
+Give `--keep NAME` once for each of two or more places. For that run they're the ones that must stay connected, in place of those on the map's `keep` lines, and every chance, count, cut, recommendation and plan is for just them. Routes may still pass through the others. The sample's recommended trench is south-spur, but for these two places it's north-spur, and south-spur comes last:
+
+    tmp/fibercuts examples/liffey.map --keep hall-b --keep gate-north
+
+The names may come from `keep` or `place` lines, and are spelled exactly as there. The report lists them in the map's order. A lone name, a repeated one or one that isn't a place is a wrong command line. A map that's refused without `--keep` is refused with it too. So is one in which no duct or trench reaches a place that you name, with exit code 1.
+
+## What's proved and what's tested
+
+Working out the answers is proved, which means that Stet's prover has checked it for every possible map. Reading the map and the options, and printing the answers, are only tested.
+
+### Proved
+
+These statements hold for every run that finishes.
+
+*Which places*
+- With `--keep`, every answer is for just the places that you named, and nothing else in the map changes. Without it, the map is used as it was read.
+- There's no report if `--keep` gives just one name, repeats one, or gives one that isn't a place in the map.
+- There's no report if some kept place has no duct or trench.
+
+*Today's ducts*
+- A combination of cuts counts as connected exactly when each kept place has a route of uncut ducts to every other.
+- For each number of cuts, the connected and separated counts are exact, and sum to the number of ways to choose those ducts.
+- The connection chance is exact, if ducts are cut independently.
+- Each smallest cut separates the kept places, and no fewer ducts would. None is missed or repeated, and their total is right.
+
+*One trench*
+- Every trench is ranked once, with the exact chance of the map with it dug. Its improvement is that chance minus today's.
+- The ranking has the greatest improvement first, and of two equal ones the cheaper.
+- If any affordable trench helps, one is recommended. The recommended trench is affordable and helps, and no other affordable one helps more.
+
+*The plan*
+- The plan's cost is the total of its trenches', and is within the budget. It never has two trenches from one `either` line.
+- The plan helps, and no other allowed set gives a higher chance. Ties are broken as "The plan" says above. You're told that no set helps only if none does.
+- "What each budget buys" goes from cheapest to dearest. Each set in it is the plan at every budget from its own cost until the next one's, and the last is the plan at yours.
+- The chance of each of those sets is exactly that of the map with just its trenches dug. So are the size and number of the plan's smallest cuts, and its improvement is its chance minus today's.
+- Without `--plan`, no sets are counted or searched.
+
+The proofs rely on the claims of Stet's own libraries, including its big numbers. They don't say that a run finishes, or how much time and memory it takes.
+
+### Checked on every run
+
+The program checks that the sweep through the ducts takes each one once and settles every combination, that no chance is above 1, and that no trench or plan lowers the chance. If a check fails, the run stops, and doesn't give a wrong answer. That the checks pass is only tested.
+
+### Only tested
+
+- The map, including its `either` lines, and the options are read as this page says, and the right budget applies.
+- A sound map is accepted, and any mistake besides those above is refused. Every refusal has the right message, line number and exit code, and of several mistakes, the right one is reported.
+- The rank numbers are right. So are the order of trenches that tie on both improvement and cost, and the choice between two equally good trenches.
+- Each section is printed with the right names, digits and rounding, and each figure in its place. Digging nothing gets no row, and `--max-cuts` cuts the list short.
+- The warnings of a missing `%` and of a costly map come when they should.
+- `either` lines and `--plan` leave the rest of the report as it is.
+- The ducts are swept in a good order, and the plan rules out enough sets, for a run to be quick.
 
 ## How large a map can be
 
@@ -142,54 +227,21 @@ The plan is exact for any number of trenches. Each set that it tries takes a swe
 | 60 scattered places, like costs (3 maps) | 100 | 100 | 166,750 | 0.5 to 23 s | 20 MB |
 | 100 scattered places, like costs (6 maps) | 172 | 20 | 1,350 | 0.5 to 5 s | 80 MB |
 
-## What's proved and what's tested
+## For programmers
 
-**Proved,** for every run that finishes:
+src/main.stet shows what a run does. NOTES.md has the rules that must always hold, and the decisions made where the spec is silent.
 
-*Which places*
-- With `--keep`, every answer is for just the places that you named, and nothing else in the map changes. Without it, the map is used as it was read.
-- There's no report if `--keep` gives just one name, repeats one, or gives one that isn't a place in the map.
-- There's no report if some kept place has no duct or trench.
+- **Reading.** map_file reads the map, and its part unreached refuses a kept place that nothing reaches. keep has the rules of `--keep`, and costly has the rule for the warning of a costly map.
+- **Sweeping.** sweep builds the decision diagram that diagram defines. ordering chooses the order of the ducts, with the help of tours, greedy, refining and skeleton.
+- **Answering.** counts, reliability and smallest_cuts read their answers from the diagram, trenches builds one for each proposal, and report turns the answers into text.
+- **Planning.** plan defines the plan, and plan_search looks for it among the allowed sets of trench_sets. ladder holds the best buys so far. ceilings rules sets out, with the help of merging and dead_ends.
 
-*Today's ducts*
-- A combination of cuts counts as connected exactly when each kept place has a route of uncut ducts to every other.
-- For each number of cuts, the connected and separated counts are exact, and sum to the number of ways to choose those ducts.
-- The connection chance is exact, if ducts are cut independently.
-- Each smallest cut separates the kept places, and no fewer ducts would. None is missed or repeated, and their total is right.
+To review what's proved, start with src/connectivity.stet, which defines routes, counts and the chance without any sweep, and then read the claims on `main`, `print_report` and `plan_sections` in src/main.stet. The lemmas are in src/proofs/.
 
-*One trench*
-- Every trench is ranked once, with the exact chance of the map with it dug. Its improvement is that chance minus today's.
-- The ranking has the greatest improvement first, and of two equal ones the cheaper.
-- If any affordable trench helps, one is recommended. The recommended trench is affordable and helps, and no other affordable one helps more.
-
-*The plan*
-- The plan's cost is the total of its trenches', and is within the budget. It never has two trenches from one `either` line.
-- The plan helps, and no other allowed set gives a higher chance. Ties are broken as "The plan" says above. You're told that no set helps only if none does.
-- "What each budget buys" goes from cheapest to dearest. Each set in it is the plan at every budget from its own cost until the next one's, and the last is the plan at yours.
-- The chance of each of those sets is exactly that of the map with just its trenches dug. So are the size and number of the plan's smallest cuts, and its improvement is its chance minus today's.
-- Without `--plan`, no sets are counted or searched.
-
-The proofs cover working out the answers. Reading the map and the options, and printing the answers, are only tested. The proofs rely on the claims of Stet's own libraries, including its big numbers. They don't say that a run finishes, or how much time and memory it takes.
-
-**Checked on every run:** the sweep takes each duct once and settles every combination, no chance is above 1, and no trench or plan lowers the chance. If a check fails, the run stops, and doesn't give a wrong answer. That the checks pass is only tested.
-
-**Only tested:**
-- Reading the map, including its `either` lines, and the options, and which budget applies.
-- Refusing any other mistake, which mistake is reported, its message, line number and exit code, and that a sound map is accepted. The messages and exit codes of `--keep`'s refusals, and which comes first.
-- The rank numbers, the order of trenches that tie on both improvement and cost, and which of two equally good trenches is recommended.
-- Printing: that each section appears, the digits, the rounding, the names, which figure goes where, that digging nothing gets no row, and cutting the list short for `--max-cuts`.
-- That the order of the sweep keeps the boundary narrow, and that the plan rules out enough sets to be quick.
-- The warnings of a missing `%` and of a costly map.
-- That `either` lines and `--plan` leave the rest of the report as it is.
+`stet prove --thorough` checks the proofs, and `stet test --thorough --scripts` runs the tests. They share the written maps of src/maps.tests and the drawn ones of src/drawn_maps.tests. src/model.tests is the plain search that they compare with.
 
 The tests compare the whole report with a plain search of every combination, on small drawn maps with chances of up to 24 digits. On drawn maps of about 30 to 100 places with few kept, they check sampled verdicts and cuts by flooding the ducts, and the exact chance by reducing the map to a small one. A script checks known answers on grids of up to 180 ducts and a ring of 1,000, that a street grid of 444 ducts stays quick with a trench, and that a 10 by 30 grid gets its warning before the long work.
 
 The plan is compared with a plain search of every set at every budget, on small drawn maps, some with thirty more trenches that can't help. A script times it on 60 places and 20 trenches, with like and unlike costs and for one tenant, and checks that forty affordable trenches get the warning at once. slow/plans.sh, which is run by hand with the built program's path in `PROGRAM`, checks that eight plans with widely varying costs each take under a minute.
 
 A run with `--keep` is compared with that of the map edited to keep those places, on small drawn maps, and in a script on 60 places with `--plan`.
-
-## The code
-
-src/sweep.stet builds the decision diagram of src/diagram.stet, in the order that src/ordering.stet chooses with the help of src/skeleton.stet. The modules counts, reliability and smallest_cuts read their answers from it, and trenches builds one for each proposal. src/plan.stet searches the allowed sets of src/trench_sets.stet, and rules some out by src/ceilings.stet, which builds on the modules merging and dead_ends. src/model.tests is the plain search that the tests compare with. NOTES.md has the rules, and the decisions made where the spec is silent.
-
-To review what's proved, start with src/connectivity.stet, which defines routes, counts and the chance without any sweep, and then read the claims on `main`, `print_report` and `plan_sections` in src/main.stet. The lemmas are in src/proofs/.
