@@ -104,8 +104,11 @@ fn search(
   var pending = offer.branches(order).map(branch => Lead { branch }), effort = 0.0
   proof search_begins(campus, offer, buys, pending)
   while not pending.is_empty() {
+    // The buys are in order, and each pending branch is sound, as is any ceiling that it has.
     invariant is_ladder(campus, offer, buys)
       and every lead in pending { is_sound_lead(campus, offer, lead) }
+
+    // Each allowed set is still in a pending branch, or is no better than what its price buys.
     invariant loses_nothing(campus, offer, buys, pending, [])
 
     if manner is :quick(patience) and effort > patience { return none }
