@@ -30,7 +30,7 @@ These are the ones that neither SPEC.md nor README.md gives.
 - An amount with a comma, a sign or more than two decimals is refused, so "48.000" is never read as 48 euros. So is one above 92 quadrillion euros.
 - A `#` that touches the word before it is refused, so `gate#2` is never read as `gate` and a comment.
 - Any kind of space separates words, including a no-break space. An invisible character, such as a zero-width space or joiner, is refused unless it's in a comment.
-- Direction marks, Unicode's line and paragraph separators and U+10FE80 to U+10FEFF are reported as control characters. On one line, those come ahead of any other invisible character.
+- A control character other than a tab is refused even in a comment. Direction marks, such as the U+200E that can come with pasted text, Unicode's line and paragraph separators and U+10FE80 to U+10FEFF count as control characters. The message gives the code point of the line's first, ahead of any other invisible character.
 
 ### Which mistake is reported
 - Only one mistake in a map is reported at a time. Keeping fewer than two places is the only one that has no line number, since no line is at fault.
@@ -54,4 +54,5 @@ These are the ones that neither SPEC.md nor README.md gives.
 
 ### The warnings
 - The warning of a missing `%` looks at every duct and trench, even one that's unaffordable or that can't affect the places that I keep. It gives every digit of the chance that it names.
-- The warning of a costly map changes neither the report nor the exit code.
+- The warning of a costly map is at most one line, and comes after that of a missing `%`. Of several largest allowed sets, it judges the earliest.
+- Neither warning changes the report or the exit code. A run that's refused gets only its refusal.

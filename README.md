@@ -85,7 +85,7 @@ The program exits with 1 for a mistake in the map, 2 for a wrong command line or
 
 ## The map
 
-A map is UTF-8 text. Its lines may come in any order, and a `#` at the start of a line or after a space begins a comment. A name is one word, with no `#` in it. A control character other than a tab is refused even in a comment, and so is a direction mark, such as the U+200E that can come with pasted text. The message gives the code point of the line's first.
+A map is UTF-8 text. Its lines may come in any order, and a `#` at the start of a line or after a space begins a comment. A name is one word, with no `#` in it.
 
 | Line | Meaning |
 |-|-|
@@ -101,8 +101,6 @@ Ducts are cut independently of each other, and all the fibers in one fail togeth
 A chance with no `%` is a fraction of 1. If any duct or trench has a `%` in its chance, the first whose chance has none and isn't zero gets a warning on standard error:
 
     fibercuts: line 20: the chance 0.2 has no %, so it's read as 20%
-
-It comes before any warning of a costly map, and changes neither the report nor the exit code. A run that's refused gets only its refusal.
 
 ## The plan
 
@@ -183,6 +181,8 @@ The program checks that the sweep through the ducts takes each one once and sett
 - `either` lines and `--plan` leave the rest of the report as it is.
 - The ducts are swept in a good order, and the plan rules out enough sets, for a run to be quick.
 
+The tests compare the whole report, the plan included, with a plain search of every combination on small random maps (src/model.tests). Larger maps are checked by samples and against known answers, and the scripts in test/ time them.
+
 ## How large a map can be
 
 The command sweeps through the ducts, and tracks only which points on the boundary of the swept part are still joined. So its cost depends mostly on its *width*, the most points that are on the boundary at once, and then on the number of ducts. Each trench adds a sweep, and several run at once.
@@ -191,7 +191,7 @@ No map is refused for its size. But before the sweeps begin, a warning goes to s
 - The width is 11 or more.
 - 4^width × ducts² is 20 billion or more, which roughly means a gigabyte. That takes 139 ducts at a width of 10, 277 at 9, 553 at 8, and twice as many for each point fewer.
 
-With `--plan`, the map with its largest allowed set dug is judged in the same way. (Of several with as many trenches, it's the earliest.) The warning also comes if there are 100,000 or more allowed sets of trenches, or if their number times the greatest 4^width × ducts² is 5 trillion or more. It's never more than one line.
+With `--plan`, the map with its largest allowed set dug is judged in the same way. The warning also comes if there are 100,000 or more allowed sets of trenches, or if their number times the greatest 4^width × ducts² is 5 trillion or more.
 
 That's only a guess. It ignores how many places are kept, how long the chances are, how many trenches and smallest cuts there are, and how many sets the plan can rule out, and it takes the map to be at its widest throughout. So a quick map may get the warning, and a slow one may not. It follows memory better than time: the ring below gets none, though all these plain grids do. Nor does it judge the sweeps by which the plan rules sets out, which may be wider.
 
@@ -238,10 +238,4 @@ src/main.stet shows what a run does. NOTES.md has the rules that must always hol
 
 To review what's proved, start with src/connectivity.stet, which defines routes, counts and the chance without any sweep, and then read the claims on `main`, `print_report` and `plan_sections` in src/main.stet. The lemmas are in src/proofs/.
 
-`stet prove --thorough` checks the proofs, and `stet test --thorough --scripts` runs the tests. They share the written maps of src/maps.tests and the drawn ones of src/drawn_maps.tests. src/model.tests is the plain search that they compare with.
-
-The tests compare the whole report with a plain search of every combination, on small drawn maps with chances of up to 24 digits. On drawn maps of about 30 to 100 places with few kept, they check sampled verdicts and cuts by flooding the ducts, and the exact chance by reducing the map to a small one. A script checks known answers on grids of up to 180 ducts and a ring of 1,000, that a street grid of 444 ducts stays quick with a trench, and that a 10 by 30 grid gets its warning before the long work.
-
-The plan is compared with a plain search of every set at every budget, on small drawn maps, some with thirty more trenches that can't help. A script times it on 60 places and 20 trenches, with like and unlike costs and for one tenant, and checks that forty affordable trenches get the warning at once. slow/plans.sh, which is run by hand with the built program's path in `PROGRAM`, checks that eight plans with widely varying costs each take under a minute.
-
-A run with `--keep` is compared with that of the map edited to keep those places, on small drawn maps, and in a script on 60 places with `--plan`.
+`stet prove --thorough` checks the proofs, and `stet test --thorough --scripts` runs the tests. Run slow/plans.sh by hand, with the built program's path in `PROGRAM`, to check that eight hard plans each take under a minute.
