@@ -8,7 +8,7 @@ expect_line() {
 # Checks that cksum prints $2, a checksum and a size, for the report in the file $1.
 #
 # These reports are too long to write out. Each checksum is of what the program printed before it
-# was made quick on that map, when it took a minute or more. So it shows that the shortcuts change
+# was made quick on that map, when it took 50 s or more. So it shows that the shortcuts change
 # no byte of the report, but it isn't an answer that's known from elsewhere.
 #
 # If one fails, don't just paste in the new checksum. Build the last commit that passed, run both
