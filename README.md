@@ -136,7 +136,7 @@ The names may come from `keep` or `place` lines, and are spelled exactly as ther
 
 ## What's proved and what's tested
 
-Working out the answers is proved, which means that Stet's prover has checked it for every possible map. Reading the map and the options, and printing the answers, are only tested.
+The main rules for working out the answers are proved, which means that Stet's prover has checked them for every possible map. Reading the map and the options, and printing the answers, are only tested.
 
 ### Proved
 
